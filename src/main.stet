@@ -1,0 +1,28 @@
+// A TCP server for Out of the Bucket, which players reach with any line-by-line client.
+import cli
+import net
+import tasks
+import server/listener
+import ./state { Shared }
+import ./talk
+
+// Hosts games of Out of the Bucket.
+data Options is cli.Cli {
+  listen: net.Address,  // where players connect
+}
+
+// The exit code is 2 for a bad option, and 1 for any other failure.
+fn main() {
+  options = cli.read<Options>("bucket")
+  with Shared = state.new() {
+    has_listened = listener.serve(
+      options.listen.host,
+      options.listen.port,
+      talk.options,
+      port => Console.line("listening on {options.listen.line_with_port(port)}"),
+      connection => talk.handle_connection(edit connection),
+      talk.send_goodbye,
+    )
+    if not has_listened { tasks.quit(1) }
+  }
+}

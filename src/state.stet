@@ -1,0 +1,114 @@
+// The state that all connections share: the rooms, and an outbox for each client. A change runs on
+// a draft, so if it's refused or panics, the state stays as it was.
+import shared_state { SharedState, Table, Tx, Visitor }
+import tasks
+import ./command { Command, Refusal }
+import ./mail { ClientId, Mail }
+import ./room { Room }
+
+const max_rooms = 10_000
+const max_outbox_size = 64 << 10  // A client that falls further behind than this is disconnected.
+const output_added = tasks.Notify.new()
+
+const welcome = """
+  Out of the Bucket: nobody escapes without standing on someone.
+  Type: join NAME [ROOM]
+  """
+
+// What a client has yet to be sent. If `is_last` is set, its connection ends after that.
+pub data Outbox { text: Text = "", is_last: Bool = false }
+
+data Membership { room: Text, name: Text }
+data Client { outbox: Outbox = Outbox {}, membership: Membership? = none }
+
+pub shared port Shared = SharedState<State>
+
+pub type State {
+  rooms: Table<Text, Room> = Table(),
+  clients: Table<ClientId, Client> = Table(),
+  connection_count: Int = 0,
+}
+
+fn State.visit_tables(edit self, edit visitor: Visitor) {
+  @rooms.visit(edit visitor)
+  @clients.visit(edit visitor)
+}
+
+pub fn new() -> SharedState<State> { shared_state.new(State {}, State.visit_tables) }
+
+// Woken whenever something is put in this client's outbox.
+pub fn output_signal(client: ClientId) -> tasks.Notify { output_added.derive(Int(client)) }
+
+pub fn State.connect(edit self, edit tx: Tx) -> ClientId {
+  @connection_count += 1
+  client = ClientId(@connection_count)
+  @clients.put(client, Client {})
+  @send(edit tx, client, welcome)
+  client
+}
+
+pub fn State.disconnect(edit self, edit tx: Tx, client: ClientId) {
+  if copy @clients.at(client).membership is some(member) {
+    @change_room(edit tx, member.room, (room, post) => room.leave(member.name, edit post))
+  }
+
+  @clients.remove(client)
+}
+
+pub fn State.run(edit self, edit tx: Tx, client: ClientId, command: Command) {
+  match command {
+    :join(name, room) => @join(edit tx, client, Membership { room, name })
+    :quit => @dismiss(edit tx, client, "Goodbye.")
+  }
+}
+
+fn State.join(edit self, edit tx: Tx, client: ClientId, member: Membership) {
+  if @clients.at(client).membership is not none {
+    fail Refusal { reason: "You're already in a room." }
+  }
+
+  if not @rooms.has(member.room) {
+    if @rooms.size() >= max_rooms {
+      fail Refusal { reason: "There are too many rooms. Try later." }
+    }
+
+    @rooms.put(member.room, Room())
+  }
+
+  @clients.at_to_edit(client).membership = member
+  @change_room(edit tx, member.room, (room, post) => room.join(member.name, client, edit post))
+}
+
+// Every change to a room goes through here, so that its mail is delivered and it's closed once
+// it's deserted.
+fn State.change_room<E>(
+  edit self,
+  edit tx: Tx,
+  name: Str,
+  change: fn(edit Room, edit Mail) fails E,
+) {
+  var post: Mail = []
+  change(edit @rooms.at_to_edit(name), edit post)
+  for letter in post { @send(edit tx, letter.client, letter.text) }
+  if @rooms.at(name).is_deserted() { @rooms.remove(name) }
+}
+
+pub fn State.send(edit self, edit tx: Tx, client: ClientId, text: Str) {
+  edit outbox = @clients.at_to_edit(client).outbox
+  if outbox.is_last { return }
+  outbox.is_last = outbox.text.size + text.size > max_outbox_size
+  outbox.text.add(if outbox.is_last { "! You fell too far behind.\n" } else { "{text}\n" })
+  tx.wake_all(output_signal(client))
+}
+
+// Sends a last message, after which the connection is closed.
+fn State.dismiss(edit self, edit tx: Tx, client: ClientId, text: Str) {
+  @send(edit tx, client, text)
+  @clients.at_to_edit(client).outbox.is_last = true
+}
+
+pub fn State.has_output(self, client: ClientId) -> Bool { @clients.at(client).outbox.text != "" }
+
+pub fn State.take_outbox(edit self, client: ClientId) -> Outbox {
+  replace(edit @clients.at_to_edit(client).outbox, Outbox {})
+}
