@@ -1,8 +1,7 @@
 // A room, where a group of players gathers.
 import ./command { Refusal }
+import ./crab { max_players }
 import ./mail { ClientId, Letter, Mail }
-
-const max_players = 7
 
 type Member { name: Text, client: ClientId }
 

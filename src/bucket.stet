@@ -1,0 +1,66 @@
+// The bucket, seen from the side: a row of piles of crabs.
+import ./crab { Crab, PlayerCount, crabs_per_player }
+
+// The highest level inside the bucket. It's more than one player's crabs can reach alone.
+pub const rim = 4
+
+// Piles count from 0 at the left. Levels count from 1 on the floor.
+pub data Space { pile: Int, level: Int }
+
+// Whether two spaces touch, even at a corner.
+pub fn Space.touches(self, other: Space) -> Bool {
+  self != other and (@pile - other.pile).abs() <= 1 and (@level - other.level).abs() <= 1
+}
+
+// Each pile lists its crabs from the floor up, so there's no way to write down a crab that floats,
+// or two in one space.
+pub data Bucket { piles: List<List<Crab>> }
+
+// The opening heap. Everyone has a crab on each level, and the last pile is empty.
+pub fn Bucket.new(players: PlayerCount) -> Bucket {
+  var piles = List.filled_by(players, pile => {
+    List.filled_by(crabs_per_player, index => Crab { owner: (pile + index) % players, index })
+  })
+
+  piles.push([])
+  Bucket { piles }
+}
+
+pub fn Bucket.width(self) -> Size { @piles.size }
+
+pub fn Bucket.height(self, pile: Int) -> Size { @piles[pile].size }
+
+// Returns none for a space that's empty, or outside the bucket.
+pub fn Bucket.crab_at(self, space: Space) -> Crab? {
+  pile = try @piles.get(space.pile)
+  if 1 <= space.level <= pile.size { pile[space.level - 1] } else { none }
+}
+
+pub fn Bucket.has(self, crab: Crab) -> Bool { @piles.any(pile => pile.has(crab)) }
+
+pub fn Bucket.space_of(self, crab: Crab) -> Space {
+  for pile, crabs in @piles {
+    if crabs.find(crab) is some(below) { return Space { pile, level: below + 1 } }
+  }
+
+  panic("the crab isn't in the bucket")
+}
+
+// All the crabs, pile by pile from the left, and from the floor up.
+pub fn Bucket.crabs(self) -> List<Crab> { @piles.flat_map(pile => pile) }
+
+// The crab that's standing on this one.
+pub fn Bucket.rider(self, crab: Crab) -> Crab? {
+  space = @space_of(crab)
+  @crab_at(Space { ..space, level: space.level + 1 })
+}
+
+// Whether a crab needs a brace: it carries another, and has no floor, rim or crab at its side to
+// hold on to.
+pub fn Bucket.is_wobbly(self, crab: Crab) -> Bool {
+  Space { pile, level } = @space_of(crab)
+  1 < level < rim
+    and level < @height(pile)
+    and @crab_at(Space { pile: pile - 1, level }) is none
+    and @crab_at(Space { pile: pile + 1, level }) is none
+}
