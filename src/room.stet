@@ -1,7 +1,7 @@
 // A room, where a group of players gathers.
-import ./command { Refusal }
 import ./crab { max_players }
 import ./mail { ClientId, Letter, Mail }
+import ./refusal { Refusal }
 
 type Member { name: Text, client: ClientId }
 
@@ -12,8 +12,8 @@ pub fn Room.new() -> Room { Room {} }
 pub fn Room.is_deserted(self) -> Bool { @members.is_empty() }
 
 pub fn Room.join(edit self, name: Str, client: ClientId, edit post: Mail) {
-  if @members.any(member => member.name == name) { fail Refusal { reason: "That name is taken." } }
-  if @members.size == max_players { fail Refusal { reason: "That room is full. Try another." } }
+  if @members.any(member => member.name == name) { fail Refusal("That name is taken.") }
+  if @members.size == max_players { fail Refusal("That room is full. Try another.") }
 
   @members.push(Member { name, client })
   names = @members.map(member => member.name).join(", ")

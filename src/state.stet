@@ -2,8 +2,9 @@
 // a draft, so if it's refused or panics, the state stays as it was.
 import shared_state { SharedState, Table, Tx, Visitor }
 import tasks
-import ./command { Command, Refusal }
+import ./command { Command }
 import ./mail { ClientId, Mail }
+import ./refusal { Refusal }
 import ./room { Room }
 
 const max_rooms = 10_000
@@ -63,14 +64,10 @@ pub fn State.run(edit self, edit tx: Tx, client: ClientId, command: Command) {
 }
 
 fn State.join(edit self, edit tx: Tx, client: ClientId, member: Membership) {
-  if @clients.at(client).membership is not none {
-    fail Refusal { reason: "You're already in a room." }
-  }
+  if @clients.at(client).membership is not none { fail Refusal("You're already in a room.") }
 
   if not @rooms.has(member.room) {
-    if @rooms.size() >= max_rooms {
-      fail Refusal { reason: "There are too many rooms. Try later." }
-    }
+    if @rooms.size() >= max_rooms { fail Refusal("There are too many rooms. Try later.") }
 
     @rooms.put(member.room, Room())
   }
