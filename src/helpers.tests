@@ -1,10 +1,30 @@
-// A short way to write positions in tests.
+// A short way to write positions and orders in tests.
 import ./bucket { Bucket }
 import ./crab { Crab }
+import ./orders { Direction, Order, Orders, objection }
 
 pub fn named(name: Str) -> Crab { Crab.parse(name) else panic("not a crab") }
 
 // Reads piles such as "A1 B1 | | C1", each from the floor up.
 pub fn heap(piles: Str) -> Bucket {
   Bucket { piles: piles.split('|').map(pile => pile.words().map(word => named(word))) }
+}
+
+// Reads orders such as "A1 climb left, B1 brace A1", which all have to be allowed.
+pub fn plan(bucket: Bucket, text: Str) -> Orders {
+  var orders = Orders()
+  for part in text.split(',') {
+    [name, ..] = part.words().list() else continue
+    order: Order = match part.words().list() {
+      [_, "climb", way] => :climb(Direction.from_name(way) else panic("not a direction"))
+      [_, "brace", target] => :brace(named(target))
+      [_, "pull", target] => :pull(named(target))
+      else => panic("not an order")
+    }
+
+    if objection(bucket, named(name), order) is not none { panic("the order isn't allowed") }
+    orders.set(named(name), order)
+  }
+
+  orders
 }
