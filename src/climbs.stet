@@ -1,0 +1,61 @@
+// Decides which climbs succeed. No verdict depends on another, so they can be made in any order.
+import ./bucket { Bucket }
+import ./crab { Crab }
+import ./forces { Forces }
+import ./orders { Direction }
+
+pub type Verdict =
+  | mounts(pile: Int)       // It gets to the top of that pile, which at the rim may be its own.
+  | overtakes(rider: Crab)  // It trades places with the crab on its back.
+  | pulled_loose
+  | too_high(rise: Int)
+  | blocked(rival: Crab)
+  | held_down(rider: Crab)
+  | no_foothold(rider: Crab)  // Its rider was climbing too, or was pulled loose.
+
+// Returns none if the crab wasn't told to climb.
+pub fn judge(forces: Forces, crab: Crab) -> Verdict? {
+  :climb(direction) = forces.orders.given_to(crab) else return none
+  if forces.loose.has(crab) { return :pulled_loose }
+  if forces.bucket.rider(crab) is some(rider) { return judge_overtaking(forces, crab, rider) }
+
+  pile = destination(forces, crab) else return :too_high(rise(forces.bucket, crab, direction))
+  blocker = forces.bucket.crabs().first_where(other => {
+    are_rivals(forces, crab, other) and forces.strength(other) >= forces.strength(crab)
+  })
+
+  if blocker is some(rival) { :blocked(rival) } else { :mounts(pile) }
+}
+
+fn judge_overtaking(forces: Forces, crab: Crab, rider: Crab) -> Verdict {
+  if forces.loose.has(rider) or forces.orders.given_to(rider) is :climb(_) {
+    :no_foothold(rider)
+  } else if forces.strength(crab) > forces.hold(rider) {
+    :overtakes(rider)
+  } else {
+    :held_down(rider)
+  }
+}
+
+// How many levels a crab has to rise to stand on the pile in that direction.
+pub fn rise(bucket: Bucket, crab: Crab, direction: Direction) -> Int {
+  space = bucket.space_of(crab)
+  bucket.height(space.pile + direction.step) + 1 - space.level
+}
+
+// The pile that a crab will get on top of unless another climber stops it.
+fn destination(forces: Forces, crab: Crab) -> Int? {
+  :climb(direction) = forces.orders.given_to(crab) else return none
+  if forces.loose.has(crab) or forces.bucket.rider(crab) is not none { return none }
+  if rise(forces.bucket, crab, direction) > forces.strength(crab) { return none }
+  forces.bucket.space_of(crab).pile + direction.step
+}
+
+// Whether two climbers want the same space, or are each trying to climb on the other.
+fn are_rivals(forces: Forces, crab: Crab, other: Crab) -> Bool {
+  mine = destination(forces, crab) else return false
+  theirs = destination(forces, other) else return false
+  is_head_on =
+    mine == forces.bucket.space_of(other).pile and theirs == forces.bucket.space_of(crab).pile
+  crab != other and (mine == theirs or is_head_on)
+}
