@@ -64,3 +64,16 @@ pub fn Bucket.is_wobbly(self, crab: Crab) -> Bool {
     and @crab_at(Space { pile: pile - 1, level }) is none
     and @crab_at(Space { pile: pile + 1, level }) is none
 }
+
+// Takes a crab out of its pile. Those above it drop.
+pub fn Bucket.remove(edit self, crab: Crab) {
+  Space { pile, level } = @space_of(crab)
+  _ = @piles[pile].remove(level - 1)
+}
+
+pub fn Bucket.put_on(edit self, pile: Int, crab: Crab) { @piles[pile].push(crab) }
+
+pub fn Bucket.swap_with_rider(edit self, crab: Crab) {
+  Space { pile, level } = @space_of(crab)
+  @piles[pile].swap(level - 1, level)
+}

@@ -1,0 +1,85 @@
+// Resolves all of a turn's orders together.
+import ./bucket { Bucket, rim }
+import ./climbs { judge }
+import ./crab { Crab, Seat }
+import ./forces { Forces }
+import ./orders { Orders }
+
+pub const escape_points = 3
+pub const support_points = 1
+
+// A crab that came off a pile, and lands on another at the end of the turn.
+pub data Fall { crab: Crab, pile: Int }
+
+pub data Escape { crab: Crab, stood_on: List<Crab> }
+
+pub data Outcome { forces: Forces, falls: List<Fall>, escapes: List<Escape>, bucket: Bucket }
+
+pub fn Outcome.points(self, seat: Seat) -> Int {
+  escape_points * @escapes.count(escape => escape.crab.owner == seat)
+    + support_points * @escapes.sum(escape => escape.stood_on.count(crab => crab.owner == seat))
+}
+
+// Every order has to be one that `objection` allows.
+pub fn resolve(before: Bucket, orders: Orders) -> Outcome {
+  forces = Forces(before, orders)
+  var bucket = before
+  falls = pull_out(edit bucket, forces)
+  make_climbs(edit bucket, forces)
+  escapes = let_out(edit bucket, forces)
+  land(edit bucket, falls)
+  Outcome { forces, falls, escapes, bucket }
+}
+
+fn pull_out(edit bucket: Bucket, forces: Forces) -> List<Fall> {
+  var falls = List<Fall>()
+  for crab in forces.loose {
+    falls.push(Fall { crab, pile: bucket.space_of(crab).pile })
+    bucket.remove(crab)
+  }
+
+  falls
+}
+
+fn make_climbs(edit bucket: Bucket, forces: Forces) {
+  for crab in forces.bucket.crabs() {
+    verdict = judge(forces, crab) else continue
+    match verdict {
+      :mounts(pile) => {
+        bucket.remove(crab)
+        bucket.put_on(pile, crab)
+      }
+      :overtakes(_) => bucket.swap_with_rider(crab)
+      :pulled_loose | :too_high(_) | :blocked(_) | :held_down(_) | :no_foothold(_) => {}
+    }
+  }
+}
+
+// A crab is out if it climbed onto a full pile, or up from the top of one, and that pile has lost
+// nobody since.
+fn let_out(edit bucket: Bucket, forces: Forces) -> List<Escape> {
+  var escapes = List<Escape>()
+  for pile in 0..bucket.width() {
+    crabs = bucket.piles[pile]
+    top = crabs.last() else continue
+    has_climbed_up =
+      forces.orders.given_to(top) is :climb(:up) and judge(forces, top) is some(:mounts(_))
+    if crabs.size > rim or (crabs.size == rim and has_climbed_up) {
+      escapes.push(Escape { crab: top, stood_on: crabs[..crabs.size - 1] })
+      _ = bucket.piles[pile].pop()
+    }
+  }
+
+  escapes
+}
+
+fn land(edit bucket: Bucket, falls: [Fall]) {
+  for fall in falls { bucket.put_on(landing_pile(bucket, fall.pile), fall.crab) }
+}
+
+// The lowest of the other piles. Of equals it's the nearest, and then the one on the left.
+fn landing_pile(bucket: Bucket, origin: Int) -> Int {
+  others = List.filled_by(bucket.width(), pile => pile).filter(pile => pile != origin)
+  others.min_by(pile => (bucket.height(pile), (pile - origin).abs(), pile))
+    else panic("a bucket has several piles")
+}
