@@ -1,4 +1,5 @@
 // A short way to write positions and orders in tests.
+import random
 import ./bucket { Bucket }
 import ./crab { Crab }
 import ./orders { Direction, Order, Orders, objection }
@@ -24,6 +25,24 @@ pub fn plan(bucket: Bucket, text: Str) -> Orders {
 
     if objection(bucket, named(name), order) is not none { panic("the order isn't allowed") }
     orders.set(named(name), order)
+  }
+
+  orders
+}
+
+// Gives every crab an order that's allowed, with each kind of order about as likely as the others.
+pub fn random_orders(bucket: Bucket, edit rng: random.Rng) -> Orders {
+  var orders = Orders()
+  for crab in bucket.crabs() {
+    choices: List<Order> = match rng.below(4) {
+      0 => Direction.all.map(direction => Order.climb(direction))
+      1 => bucket.crabs().map(target => Order.brace(target))
+      2 => bucket.crabs().map(target => Order.pull(target))
+      else => [:grip]
+    }
+
+    allowed = choices.filter(order => objection(bucket, crab, order) is none)
+    if rng.choice(allowed) is some(order) { orders.set(crab, order) }
   }
 
   orders

@@ -8,8 +8,11 @@ import ./orders { Orders }
 pub const escape_points = 3
 pub const support_points = 1
 
+// `buckled` names the crab that gave way, which is the one that fell or is somewhere under it.
+pub type Cause = pulled | buckled(Crab)
+
 // A crab that came off a pile, and lands on another at the end of the turn.
-pub data Fall { crab: Crab, pile: Int }
+pub data Fall { crab: Crab, pile: Int, cause: Cause }
 
 pub data Escape { crab: Crab, stood_on: List<Crab> }
 
@@ -24,8 +27,9 @@ pub fn Outcome.points(self, seat: Seat) -> Int {
 pub fn resolve(before: Bucket, orders: Orders) -> Outcome {
   forces = Forces(before, orders)
   var bucket = before
-  falls = pull_out(edit bucket, forces)
+  var falls = pull_out(edit bucket, forces)
   make_climbs(edit bucket, forces)
+  falls += topple(edit bucket, forces)
   escapes = let_out(edit bucket, forces)
   land(edit bucket, falls)
   Outcome { forces, falls, escapes, bucket }
@@ -34,7 +38,7 @@ pub fn resolve(before: Bucket, orders: Orders) -> Outcome {
 fn pull_out(edit bucket: Bucket, forces: Forces) -> List<Fall> {
   var falls = List<Fall>()
   for crab in forces.loose {
-    falls.push(Fall { crab, pile: bucket.space_of(crab).pile })
+    falls.push(Fall { crab, pile: bucket.space_of(crab).pile, cause: :pulled })
     bucket.remove(crab)
   }
 
@@ -53,6 +57,22 @@ fn make_climbs(edit bucket: Bucket, forces: Forces) {
       :pulled_loose | :too_high(_) | :blocked(_) | :held_down(_) | :no_foothold(_) => {}
     }
   }
+}
+
+// The part of a tower that falls has no crab beside it, so its fall can't weaken another pile.
+fn topple(edit bucket: Bucket, forces: Forces) -> List<Fall> {
+  var falls = List<Fall>()
+  for pile in 0..bucket.width() {
+    crabs = bucket.piles[pile]
+    weakest =
+      crabs.find_where(crab => bucket.is_wobbly(crab) and forces.braces(crab) == 0) else continue
+    for crab in crabs[weakest..] {
+      falls.push(Fall { crab, pile, cause: :buckled(crabs[weakest]) })
+      bucket.remove(crab)
+    }
+  }
+
+  falls
 }
 
 // A crab is out if it climbed onto a full pile, or up from the top of one, and that pile has lost
