@@ -1,0 +1,103 @@
+// One game: its turns, their two phases, the secret orders and the scores.
+import ./bucket { Bucket, rim }
+import ./crab { Crab, Seat, max_players, min_players }
+import ./orders { Order, Orders, objection }
+import ./refusal { Refusal }
+import ./turn { Outcome, resolve }
+
+pub const max_turns = 12
+
+pub type Phase = bargaining | ordering | over(Ending)
+pub type Ending = all_escaped | too_few_crabs | out_of_turns
+
+// `has_finished` is about the current phase.
+pub data Player { name: Text, score: Int = 0, has_finished: Bool = false }
+
+// What a player can send while orders are open.
+pub type Submission = order(Crab, Order) | done
+
+// `orders` is private, and other modules can only ask for one player's at a time.
+pub type Game {
+  pub readonly players: List<Player>,
+  pub readonly bucket: Bucket,
+  pub readonly turn: Int = 1,
+  pub readonly phase: Phase = :bargaining,
+  orders: Orders = Orders(),
+}
+
+// The names are in order of seat.
+pub fn Game.new(names: [Text]) -> Game {
+  require min_players <= names.size <= max_players
+
+  Game { players: names.map(name => Player { name }), bucket: Bucket(names.size) }
+}
+
+pub fn Game.orders_from(self, seat: Seat) -> Orders { @orders.only_from(seat) }
+
+pub fn Game.finish_bargaining(edit self, seat: Seat) {
+  if @phase is not :bargaining {
+    fail Refusal("Bargaining is over. Seal your orders with: done")
+  }
+
+  if @players[seat].has_finished { fail Refusal("You're already ready.") }
+  @players[seat].has_finished = true
+}
+
+pub fn Game.open_orders(edit self) {
+  require @phase is :bargaining
+
+  @begin(:ordering)
+}
+
+// Sealing is final. Otherwise a change of mind would race with the last player's `done`.
+pub fn Game.submit(edit self, seat: Seat, submission: Submission) {
+  if @phase is not :ordering { fail Refusal("Orders open once everyone has typed: ready") }
+  if @players[seat].has_finished { fail Refusal("Your orders are already sealed.") }
+
+  match submission {
+    :order(crab, order) => {
+      if crab.owner != seat { fail Refusal("{crab} isn't yours.") }
+      if objection(@bucket, crab, order) is some(refusal) { fail refusal }
+      @orders.set(crab, order)
+    }
+    :done => @players[seat].has_finished = true
+  }
+}
+
+pub fn Game.resolve_turn(edit self) -> Outcome {
+  require @phase is :ordering
+
+  outcome = resolve(@bucket, @orders)
+  @bucket = outcome.bucket
+  @orders = Orders()
+  for seat in 0..@players.size { @players[seat].score += outcome.points(seat) }
+
+  if @ending() is some(ending) {
+    @begin(:over(ending))
+  } else {
+    @turn += 1
+    @begin(:bargaining)
+  }
+
+  outcome
+}
+
+fn Game.begin(edit self, phase: Phase) {
+  @phase = phase
+  for edit player in @players { player.has_finished = false }
+}
+
+// Stopping when someone's last crab is out means that nobody is left only watching.
+fn Game.ending(self) -> Ending? {
+  crabs = @bucket.crabs()
+  if Set.of(crabs.map(crab => crab.owner)).size < @players.size { return :all_escaped }
+  if crabs.size < rim { return :too_few_crabs }
+  if @turn == max_turns { :out_of_turns } else { none }
+}
+
+// Those with the highest score. Nobody wins if no crab got out.
+pub fn Game.winners(self) -> List<Text> {
+  @players
+    .filter(player => player.score > 0 and @players.all(other => other.score <= player.score))
+    .map(player => player.name)
+}
