@@ -1,23 +1,47 @@
 // Reads the lines that players type.
+import ./crab { Crab }
+import ./game { Submission }
+import ./orders { Direction, Order }
 import ./refusal { Refusal }
 
 const max_name_size = 16
 const default_room = "beach"
 
-pub type Command = join(name: Text, room: Text) | quit
+pub type Command = join(name: Text, room: Text) | quit | act(Action)
+
+// What a player can do once they're in a room.
+pub type Action = look | ready | submit(Submission)
 
 // Returns none for a blank line.
 pub fn parse(bytes: [u8]) -> Command? {
   line = bytes.utf8() else fail Refusal("That line isn't UTF-8.")
-  if line.is_blank() { return none }
-
   lowered = line.lower_ascii()
-  match lowered.words().list() {
+  words = lowered.words().list()
+  match words {
+    [] => none
     ["join", name] => :join(parse_name(name), default_room)
     ["join", name, room] => :join(parse_name(name), parse_name(room))
     ["join", ..] => fail usage("join NAME [ROOM]")
     ["quit"] => :quit
-    else => fail Refusal("That isn't a command.")
+    ["look"] => :act(:look)
+    ["ready"] => :act(:ready)
+    ["done"] => :act(:submit(:done))
+    else => {
+      crab = Crab.parse(words[0]) else fail Refusal("That isn't a command.")
+      order = parse_order(words[1..])
+        else fail usage("{crab} climb left|right|up, {crab} brace|pull OTHER, {crab} grip")
+      :act(:submit(:order(crab, order)))
+    }
+  }
+}
+
+fn parse_order(words: [Str]) -> Order? {
+  match words {
+    ["grip"] => :grip
+    ["climb", direction] => :climb(try Direction.from_name(direction))
+    ["brace", target] => :brace(try Crab.parse(target))
+    ["pull", target] => :pull(try Crab.parse(target))
+    else => none
   }
 }
 

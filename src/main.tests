@@ -2,6 +2,8 @@
 import tasks
 import server/scenarios { checkpoint, close, send_sigterm, write_bytes }
 
+const trio = ["ann", "bob", "cy"]
+
 fn with_server(scenario: fn()) {
   scenarios.run(main, settings: ["--listen", "127.0.0.1:8090"], scenario)
 }
@@ -12,6 +14,21 @@ fn send(connection: Str, line: Str) -> Text {
 }
 
 fn receive(connection: Str) -> Text { write_bytes(connection, "", 200ms).bytes().utf8_lossy() }
+
+// Starts a game in the default room, and returns the players' names in order of seat. Each has a
+// connection of the same name, with nothing left to read.
+fn start_game() -> (Text, Text, Text) {
+  for name in trio { _ = send(name, "join {name}") }
+  screen = all_send("ready")
+  seated = trio.sorted_by(name => screen.find_bytes(" {name}") else panic("a player has no seat"))
+  (seated[0], seated[1], seated[2])
+}
+
+// Has the three players send a line at once, and returns what one sees from the next heading on.
+fn all_send(line: Str) -> Text {
+  replies = tasks.map(trio, name => send(name, line) + receive(name))
+  replies[0].cut_text("== ").1 else ""
+}
 
 test "players see who joins and leaves their own room" with scenarios {
   with_server(() => {
@@ -61,5 +78,78 @@ test "a shutdown tells the players, and doesn't wait for them" with scenarios {
     expect since.exit_codes() == [0]
     expect checkpoint().at - since.at < 1000
     expect receive("ann") == "! The server is shutting down.\n"
+  })
+}
+
+test "a game needs three players, and waits for everyone in the room" with scenarios {
+  with_server(() => {
+    expect send("ann", "ready").ends_with("! First type: join NAME [ROOM]\n")
+    for name in ["ann", "bob"] { _ = send(name, "join {name}\nready") }
+    expect send("bob", "done") == "! The game hasn't started.\n"
+    _ = send("dee", "join dee")
+    _ = send("cy", "join cy\nready")
+    expect send("cy", "look") == "In the room: ann (ready), bob (ready), dee, cy (ready).\n"
+
+    close("dee")
+    expect receive("cy").contains("== Turn 1 of 12 ==")
+    expect send("dee", "join dee").contains("! That room is in the middle of a game.")
+  })
+}
+
+test "a whole game is played, and then another starts" with scenarios {
+  with_server(() => {
+    (a, b, c) = start_game()
+    _ = all_send("ready")
+    expect send(a, "a3 climb left") == "Your orders: A1 grip, A2 grip, A3 climb left.\n"
+    _ = send(b, "b2 brace c3")
+    expect all_send("done").contains("A3 climbs onto pile 1.")
+
+    _ = all_send("ready")
+    _ = send(a, "A3 climb up")
+    _ = send(b, "B2 brace C3")
+    results = all_send("done")
+    expect results.contains("A3 ESCAPES (+3), standing on A1, B2 and C3 (+1 each)!")
+    expect send(c, "look").contains("  A {a}: 4 points\n  B {b}: 1 point\n  C {c} (you): 1 point\n")
+
+    for turn in 3..=12 {
+      _ = all_send("ready")
+      expect all_send("done").contains("{a} wins!") == (turn == 12)
+    }
+
+    expect all_send("ready").starts_with("Turn 1 of 12")
+  })
+}
+
+test "nobody sees anything of another's orders" with scenarios {
+  with_server(() => {
+    (a, b, _) = start_game()
+    _ = all_send("ready")
+    before = send(b, "look")
+    _ = send(a, "a3 pull b3\na1 brace b1\na2 pull b1")
+    expect send(b, "look") == before
+    expect send(b, "a3 grip") == "! A3 isn't yours.\n"
+  })
+}
+
+test "players who submit at once get the same result, whoever is first" with scenarios {
+  with_server(() => {
+    (a, b, c) = start_game()
+    _ = all_send("ready")
+    plans = [(a, "a3 brace b3"), (b, "b3 climb left"), (c, "c3 pull a3")]
+    replies = simulate(only: [], () => {
+      tasks.map(plans, ((name, order)) => send(name, "{order}\ndone") + receive(name))
+    })
+
+    expected = """
+      == Results ==
+      A3 is pulled loose by C3 (pull 1 against hold 0).
+      A3 was pulled away, so its brace on B3 fails.
+      B3 climbs onto pile 2.
+      With a gap beneath it, B3 drops, ending on level 3 of pile 2.
+      A3 lands on level 1 of pile 4.
+
+      == Turn 2 of 12 ==
+      """
+    expect replies.all(reply => reply.contains(expected))
   })
 }

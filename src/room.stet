@@ -1,32 +1,131 @@
-// A room, where a group of players gathers.
-import ./crab { max_players }
+// A room, where a group gathers and plays one game after another.
+import random
+import ./command { Action }
+import ./crab { Seat, max_players, min_players }
+import ./game { Game }
 import ./mail { ClientId, Letter, Mail }
 import ./refusal { Refusal }
+import ./screen
 
-type Member { name: Text, client: ClientId }
+// Someone who leaves in the middle of a game keeps their seat, but nobody waits for them.
+type Presence = connected(ClientId) | away
 
-pub type Room { members: List<Member> = [] }
+type Member { name: Text, presence: Presence, wants_game: Bool = false }
+
+// During a game, the members are in order of seat.
+pub type Room { members: List<Member> = [], game: Game? = none }
 
 pub fn Room.new() -> Room { Room {} }
 
-pub fn Room.is_deserted(self) -> Bool { @members.is_empty() }
+pub fn Room.is_deserted(self) -> Bool { @members.all(member => member.presence is :away) }
 
 pub fn Room.join(edit self, name: Str, client: ClientId, edit post: Mail) {
-  if @members.any(member => member.name == name) { fail Refusal("That name is taken.") }
+  if @game is not none {
+    fail Refusal("That room is in the middle of a game. Try another.")
+  }
+
+  if @find(name) is not none { fail Refusal("That name is taken.") }
   if @members.size == max_players { fail Refusal("That room is full. Try another.") }
 
-  @members.push(Member { name, client })
-  names = @members.map(member => member.name).join(", ")
-  @announce("{name} joined. In the room: {names}.", edit post)
+  @members.push(Member { name, presence: :connected(client) })
+  @announce("{name} joined. {@roll_call()}", edit post)
+  @members[@seat_of(name)].tell(
+    "A game starts when {min_players} to {max_players} players have all typed: ready",
+    edit post,
+  )
 }
 
 pub fn Room.leave(edit self, name: Str, edit post: Mail) {
-  @members.retain(member => member.name != name)
+  seat = @seat_of(name)
+  if @game is none { _ = @members.remove(seat) } else { @members[seat].presence = :away }
   @announce("{name} left.", edit post)
+  @advance_if_all_finished(edit post)
 }
+
+pub fn Room.act(edit self, name: Str, action: Action, edit post: Mail) {
+  seat = @seat_of(name)
+  match action {
+    :look => @members[seat].tell(@view(seat), edit post)
+    :ready => @mark_ready(seat, edit post)
+    :submit(submission) => {
+      edit game = @game else fail Refusal("The game hasn't started.")
+      game.submit(seat, submission)
+      match submission {
+        :order(_, _) => @members[seat].tell(screen.own_orders(game, seat), edit post)
+        :done => @announce("{name} is done.", edit post)
+      }
+    }
+  }
+
+  @advance_if_all_finished(edit post)
+}
+
+fn Room.mark_ready(edit self, seat: Seat, edit post: Mail) {
+  if edit @game is some(game) {
+    game.finish_bargaining(seat)
+  } else {
+    if @members[seat].wants_game { fail Refusal("You're already ready.") }
+    @members[seat].wants_game = true
+  }
+
+  @announce("{@members[seat].name} is ready.", edit post)
+}
+
+fn Room.advance_if_all_finished(edit self, edit post: Mail) {
+  if @game is some(game) {
+    for seat, member in @members {
+      if member.presence is not :away and not game.players[seat].has_finished { return }
+    }
+
+    @end_phase(edit post)
+  } else if @members.size >= min_players and @members.all(member => member.wants_game) {
+    @start_game(edit post)
+  }
+}
+
+// The seats aren't quite alike, so they're drawn by lot.
+fn Room.start_game(edit self, edit post: Mail) {
+  var rng = random.new(u64(Random.below(Int.max_value())))
+  rng.shuffle(edit @members)
+  for edit member in @members { member.wants_game = false }
+  @game = Game(@members.map(member => member.name))
+  for seat, member in @members { member.tell(@view(seat), edit post) }
+}
+
+fn Room.end_phase(edit self, edit post: Mail) {
+  edit game = @game else panic("only a game has phases")
+  if game.phase is :bargaining {
+    game.open_orders()
+  } else {
+    results = screen.results(game.resolve_turn())
+    for member in @members { member.tell(results, edit post) }
+  }
+
+  for seat, member in @members { member.tell(screen.overview(game, seat), edit post) }
+  if game.phase is :over(_) {
+    @game = none
+    @members.retain(member => member.presence is :connected(_))
+  }
+}
+
+fn Room.view(self, seat: Seat) -> Text {
+  if @game is some(game) { screen.overview(game, seat) } else { @roll_call() }
+}
+
+fn Room.roll_call(self) -> Text {
+  names =
+    @members.map(member => if member.wants_game { "{member.name} (ready)" } else { member.name })
+  "In the room: {names.join(", ")}."
+}
+
+fn Room.find(self, name: Str) -> Int? { @members.find_where(member => member.name == name) }
+
+fn Room.seat_of(self, name: Str) -> Seat { @find(name) else panic("only members act in a room") }
 
 fn Room.announce(self, text: Str, edit post: Mail) {
   for member in @members { member.tell(text, edit post) }
 }
 
-fn Member.tell(self, text: Str, edit post: Mail) { post.push(Letter { client: @client, text }) }
+fn Member.tell(self, text: Str, edit post: Mail) {
+  if @presence is :connected(client) { post.push(Letter { client, text }) }
+}

@@ -60,6 +60,10 @@ pub fn State.run(edit self, edit tx: Tx, client: ClientId, command: Command) {
   match command {
     :join(name, room) => @join(edit tx, client, Membership { room, name })
     :quit => @dismiss(edit tx, client, "Goodbye.")
+    :act(action) => {
+      member = copy @clients.at(client).membership else fail Refusal("First type: join NAME [ROOM]")
+      @change_room(edit tx, member.room, (room, post) => room.act(member.name, action, edit post))
+    }
   }
 }
 

@@ -1,0 +1,60 @@
+// What players are shown of a game.
+import ./crab { Seat, seat_letter }
+import ./explain { listed, story }
+import ./game { Ending, Game, max_turns }
+import ./picture { draw }
+import ./turn { Outcome }
+
+// The whole game, as one player sees it.
+pub fn overview(game: Game, seat: Seat) -> Text {
+  "\n== Turn {game.turn} of {max_turns} ==\n{draw(game.bucket)}\n{scoreboard(game, seat)}\n"
+    + prompt(game, seat)
+}
+
+pub fn results(outcome: Outcome) -> Text { "\n== Results ==\n{story(outcome).join("\n")}" }
+
+fn scoreboard(game: Game, viewer: Seat) -> Text {
+  var lines = List<Text>()
+  for seat, player in game.players {
+    var line = "  {seat_letter(seat)} {player.name}"
+    if seat == viewer { line.add(" (you)") }
+    line.add(": {player.score.with_noun("point", "points")}")
+    if player.has_finished {
+      line.add(if game.phase is :bargaining { ", ready" } else { ", done" })
+    }
+
+    lines.push(line)
+  }
+
+  lines.join("\n")
+}
+
+// What the player should do next.
+fn prompt(game: Game, seat: Seat) -> Text {
+  match game.phase {
+    :bargaining => "BARGAIN now. When you've had your say, type: ready"
+    :ordering => "ORDER each crab: CRAB climb left|right|up, CRAB brace|pull OTHER, CRAB grip\n"
+      + "{own_orders(game, seat)} To seal them, type: done"
+    :over(ending) => "GAME OVER: {reason(ending)}. {verdict(game)} To play again, type: ready"
+  }
+}
+
+pub fn own_orders(game: Game, seat: Seat) -> Text {
+  orders = game.orders_from(seat)
+  crabs = game.bucket.crabs().filter(crab => crab.owner == seat).sorted_by(crab => crab.index)
+  "Your orders: {crabs.map(crab => "{crab} {orders.given_to(crab)}").join(", ")}."
+}
+
+table reason(ending: Ending) -> Str {
+  :all_escaped   => "a player's last crab is out"
+  :too_few_crabs => "too few crabs are left to reach the rim"
+  :out_of_turns  => "the cook has come for the bucket"
+}
+
+fn verdict(game: Game) -> Text {
+  match game.winners() {
+    [] => "Nobody got out, so nobody wins."
+    [winner] => "{winner} wins!"
+    else => "{listed(game.winners())} share the win!"
+  }
+}
