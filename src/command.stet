@@ -10,7 +10,12 @@ const default_room = "beach"
 pub type Command = join(name: Text, room: Text) | quit | act(Action)
 
 // What a player can do once they're in a room.
-pub type Action = look | ready | submit(Submission)
+pub type Action =
+  | look
+  | ready
+  | submit(Submission)
+  | say(message: Text)
+  | tell(name: Text, message: Text)
 
 // Returns none for a blank line.
 pub fn parse(bytes: [u8]) -> Command? {
@@ -23,6 +28,11 @@ pub fn parse(bytes: [u8]) -> Command? {
     ["join", name, room] => :join(parse_name(name), parse_name(room))
     ["join", ..] => fail usage("join NAME [ROOM]")
     ["quit"] => :quit
+    ["say", _, ..] => :act(:say(parse_message(after_first_word(line))))
+    ["say"] => fail usage("say MESSAGE")
+    ["tell", name, _, ..] =>
+      :act(:tell(parse_name(name), parse_message(after_first_word(after_first_word(line)))))
+    ["tell", ..] => fail usage("tell NAME MESSAGE")
     ["look"] => :act(:look)
     ["ready"] => :act(:ready)
     ["done"] => :act(:submit(:done))
@@ -43,6 +53,20 @@ fn parse_order(words: [Str]) -> Order? {
     ["pull", target] => :pull(try Crab.parse(target))
     else => none
   }
+}
+
+fn after_first_word(line: Str) -> Str {
+  word = line.words().first() else panic("the line has a word")
+  line.trim()[word.size..].trim()
+}
+
+// With a control character, a message could pass for someone else's, or take over a terminal.
+fn parse_message(text: Str) -> Text {
+  if text.char_list().any(char => char.is_unsafe_to_print()) {
+    fail Refusal("A message can't have control characters.")
+  }
+
+  text
 }
 
 fn usage(form: Str) -> Refusal { Refusal("Type it like this: {form}") }

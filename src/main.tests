@@ -153,3 +153,44 @@ test "players who submit at once get the same result, whoever is first" with sce
     expect replies.all(reply => reply.contains(expected))
   })
 }
+
+test "a private message reaches one player, and a public one the room" with scenarios {
+  with_server(() => {
+    _ = start_game()
+    _ = send("other bob", "join bob pier")
+    expect send("ann", " tell  Bob  Brace me, señor ") == "[to bob] Brace me, señor\n"
+    expect send("ann", "say Trust me") == "[ann] Trust me\n"
+    expect receive("bob") == "[ann to you] Brace me, señor\n[ann] Trust me\n"
+    expect receive("cy") == "[ann] Trust me\n"
+    expect receive("other bob") == ""
+  })
+}
+
+test "a message that can't or mustn't be delivered is refused" with scenarios {
+  with_server(() => {
+    _ = start_game()
+    expect send("ann", "tell dee hi") == "! There's no dee in this room.\n"
+    expect send("ann", "say hi\r[cy] I lied") == "! A message can't have control characters.\n"
+    expect receive("bob") == ""
+
+    _ = send("cy", "quit")
+    expect send("ann", "tell cy hi") == "cy left.\n! cy isn't connected.\n"
+
+    _ = send("bob", "ready")
+    _ = send("ann", "ready")
+    for line in ["say hi", "tell bob hi"] {
+      expect send("ann", line) == "! There's no talking while orders are being given.\n"
+    }
+  })
+}
+
+test "a flood of messages is slowed, and none is lost" with scenarios {
+  with_server(() => {
+    _ = start_game()
+    since = checkpoint()
+    flood = "say {"x".repeat(900)}\n".repeat(60) + "say end\n"
+    _ = scenarios.write_bytes_until("ann", flood, 10s, reply => reply.bytes().ends_with("end\n"))
+    expect checkpoint().at - since.at >= 3000
+    expect receive("bob").count("[ann]") == 61
+  })
+}

@@ -47,6 +47,11 @@ pub fn Room.act(edit self, name: Str, action: Action, edit post: Mail) {
   match action {
     :look => @members[seat].tell(@view(seat), edit post)
     :ready => @mark_ready(seat, edit post)
+    :say(message) => {
+      @check_talk_is_open()
+      @announce("[{name}] {message}", edit post)
+    }
+    :tell(receiver, message) => @whisper(name, receiver, message, edit post)
     :submit(submission) => {
       edit game = @game else fail Refusal("The game hasn't started.")
       game.submit(seat, submission)
@@ -58,6 +63,21 @@ pub fn Room.act(edit self, name: Str, action: Action, edit post: Mail) {
   }
 
   @advance_if_all_finished(edit post)
+}
+
+fn Room.whisper(self, sender: Str, receiver: Str, message: Str, edit post: Mail) {
+  @check_talk_is_open()
+  seat = @find(receiver) else fail Refusal("There's no {receiver} in this room.")
+  if @members[seat].presence is not :connected(_) { fail Refusal("{receiver} isn't connected.") }
+
+  @members[seat].tell("[{sender} to you] {message}", edit post)
+  @members[@seat_of(sender)].tell("[to {receiver}] {message}", edit post)
+}
+
+fn Room.check_talk_is_open(self) {
+  if @game?.phase == :ordering {
+    fail Refusal("There's no talking while orders are being given.")
+  }
 }
 
 fn Room.mark_ready(edit self, seat: Seat, edit post: Mail) {

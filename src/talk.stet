@@ -1,5 +1,6 @@
 // Handles one connection: it runs each line that arrives, and sends what's in the client's outbox.
 import net
+import rate_limit
 import shared_state
 import tasks
 import server/listener
@@ -8,6 +9,9 @@ import ./mail { ClientId }
 import ./state { Shared, output_signal }
 
 const max_line_size = 1000
+
+// Without this, a player could flood a rival's outbox and get them disconnected.
+const line_rate = rate_limit.BucketLimit { n: 10, per: 1s, burst: 30 }
 
 pub const options: listener.Options = listener.Options {
   idle_timeout: 1h,  // Players may wait a long time for their friends.
@@ -28,6 +32,7 @@ fn disconnect(client: ClientId) {
 pub fn handle_connection(edit connection: listener.Connection) {
   client = shared_state.change(Shared, (state, tx) => state.connect(edit tx))
   session = Session { client }
+  var allowance = rate_limit.Bucket.full(line_rate, Clock.monotonic())
   loop {
     outbox = shared_state.change(Shared, (state, _) => state.take_outbox(session.client))
     connection.send(outbox.text)
@@ -40,9 +45,17 @@ pub fn handle_connection(edit connection: listener.Connection) {
       () => shared_state.read(Shared, state => state.has_output(client)),
     ) else continue
 
+    wait_for_allowance(edit connection, edit allowance)
     run_line(client, line) catch refusal {
       shared_state.change(Shared, (state, tx) => state.send(edit tx, client, "! {refusal.reason}"))
     }
+  }
+}
+
+fn wait_for_allowance(edit connection: listener.Connection, edit allowance: rate_limit.Bucket) {
+  while allowance.try_take(line_rate, Clock.monotonic()) is :wait(delay) {
+    connection.flush()
+    if tasks.sleep(delay) is not :woke { fail listener.EndReason.draining }
   }
 }
 
