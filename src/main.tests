@@ -1,6 +1,6 @@
 // These tests run the real main on a simulated network and clock.
 import tasks
-import server/scenarios { checkpoint, close, send_sigterm, write_bytes }
+import server/scenarios { checkpoint, close, send_sigterm, wait, write_bytes }
 
 const trio = ["ann", "bob", "cy"]
 
@@ -120,13 +120,18 @@ test "a whole game is played, and then another starts" with scenarios {
   })
 }
 
+fn without_clock(screen: Str) -> Text {
+  (picture, rest) = screen.cut_text("ORDERS (")
+  picture + (rest?.cut(')').1 else panic("orders aren't open"))
+}
+
 test "nobody sees anything of another's orders" with scenarios {
   with_server(() => {
     (a, b, _) = start_game()
     _ = all_send("ready")
-    before = send(b, "look")
+    before = without_clock(send(b, "look"))
     _ = send(a, "a3 pull b3\na1 brace b1\na2 pull b1")
-    expect send(b, "look") == before
+    expect without_clock(send(b, "look")) == before
     expect send(b, "a3 grip") == "! A3 isn't yours.\n"
   })
 }
@@ -192,5 +197,29 @@ test "a flood of messages is slowed, and none is lost" with scenarios {
     _ = scenarios.write_bytes_until("ann", flood, 10s, reply => reply.bytes().ends_with("end\n"))
     expect checkpoint().at - since.at >= 3000
     expect receive("bob").count("[ann]") == 61
+  })
+}
+
+test "silent players can't hold up a game, and orders count even if they aren't sealed"
+    with scenarios {
+  with_server(() => {
+    (a, _, _) = start_game()
+    wait(150s)
+    expect receive(a) == ""
+    wait(20s)
+    expect receive(a) == "20 seconds left.\n"
+    wait(10s)
+    expect receive(a).contains("ORDERS (120s)")
+
+    _ = send(a, "a3 climb right\na2 brace b3")
+    wait(110s)
+    expect receive(a) == "20 seconds left.\n"
+    wait(10s)
+    expect receive(a)
+      .starts_with("Time's up.\n\n== Results ==\nA2 braces B3.\nA3 climbs onto pile 3.\n")
+
+    // What was typed too late doesn't spill into the next turn.
+    expect send(a, "a3 climb up\ndone")
+      == "! Orders open once everyone has typed: ready\n".repeat(2)
   })
 }

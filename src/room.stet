@@ -7,20 +7,38 @@ import ./mail { ClientId, Letter, Mail }
 import ./refusal { Refusal }
 import ./screen
 
+const warning_time = 20s
+
+// The longest that each phase of a turn lasts.
+pub data Pace { bargain_time: Duration, order_time: Duration }
+
+type Countdown { deadline: MonotonicTime, needs_warning: Bool }
+
+fn Countdown.new(length: Duration) -> Countdown {
+  Countdown { deadline: Clock.monotonic() + length, needs_warning: length > warning_time }
+}
+
+fn Countdown.is_due(self, now: MonotonicTime) -> Bool {
+  now >= if @needs_warning { @deadline - warning_time } else { @deadline }
+}
+
+// A game in progress, and the time that's left in its phase.
+type Play { game: Game, countdown: Countdown }
+
 // Someone who leaves in the middle of a game keeps their seat, but nobody waits for them.
 type Presence = connected(ClientId) | away
 
 type Member { name: Text, presence: Presence, wants_game: Bool = false }
 
 // During a game, the members are in order of seat.
-pub type Room { members: List<Member> = [], game: Game? = none }
+pub type Room { pace: Pace, members: List<Member> = [], play: Play? = none }
 
-pub fn Room.new() -> Room { Room {} }
+pub fn Room.new(pace: Pace) -> Room { Room { pace } }
 
 pub fn Room.is_deserted(self) -> Bool { @members.all(member => member.presence is :away) }
 
 pub fn Room.join(edit self, name: Str, client: ClientId, edit post: Mail) {
-  if @game is not none {
+  if @play is not none {
     fail Refusal("That room is in the middle of a game. Try another.")
   }
 
@@ -37,7 +55,7 @@ pub fn Room.join(edit self, name: Str, client: ClientId, edit post: Mail) {
 
 pub fn Room.leave(edit self, name: Str, edit post: Mail) {
   seat = @seat_of(name)
-  if @game is none { _ = @members.remove(seat) } else { @members[seat].presence = :away }
+  if @play is none { _ = @members.remove(seat) } else { @members[seat].presence = :away }
   @announce("{name} left.", edit post)
   @advance_if_all_finished(edit post)
 }
@@ -53,16 +71,32 @@ pub fn Room.act(edit self, name: Str, action: Action, edit post: Mail) {
     }
     :tell(receiver, message) => @whisper(name, receiver, message, edit post)
     :submit(submission) => {
-      edit game = @game else fail Refusal("The game hasn't started.")
-      game.submit(seat, submission)
+      edit play = @play else fail Refusal("The game hasn't started.")
+      play.game.submit(seat, submission)
       match submission {
-        :order(_, _) => @members[seat].tell(screen.own_orders(game, seat), edit post)
+        :order(_, _) => @members[seat].tell(screen.own_orders(play.game, seat), edit post)
         :done => @announce("{name} is done.", edit post)
       }
     }
   }
 
   @advance_if_all_finished(edit post)
+}
+
+// Whether `tick` has anything to do.
+pub fn Room.is_due(self, now: MonotonicTime) -> Bool {
+  @play is some(play) and play.countdown.is_due(now)
+}
+
+pub fn Room.tick(edit self, now: MonotonicTime, edit post: Mail) {
+  edit play = @play else return
+  if now >= play.countdown.deadline {
+    @announce("Time's up.", edit post)
+    @end_phase(edit post)
+  } else if play.countdown.is_due(now) {
+    play.countdown.needs_warning = false
+    @announce("{warning_time.seconds()} seconds left.", edit post)
+  }
 }
 
 fn Room.whisper(self, sender: Str, receiver: Str, message: Str, edit post: Mail) {
@@ -75,14 +109,14 @@ fn Room.whisper(self, sender: Str, receiver: Str, message: Str, edit post: Mail)
 }
 
 fn Room.check_talk_is_open(self) {
-  if @game?.phase == :ordering {
+  if @play?.game.phase == :ordering {
     fail Refusal("There's no talking while orders are being given.")
   }
 }
 
 fn Room.mark_ready(edit self, seat: Seat, edit post: Mail) {
-  if edit @game is some(game) {
-    game.finish_bargaining(seat)
+  if edit @play is some(play) {
+    play.game.finish_bargaining(seat)
   } else {
     if @members[seat].wants_game { fail Refusal("You're already ready.") }
     @members[seat].wants_game = true
@@ -92,9 +126,9 @@ fn Room.mark_ready(edit self, seat: Seat, edit post: Mail) {
 }
 
 fn Room.advance_if_all_finished(edit self, edit post: Mail) {
-  if @game is some(game) {
+  if @play is some(play) {
     for seat, member in @members {
-      if member.presence is not :away and not game.players[seat].has_finished { return }
+      if member.presence is not :away and not play.game.players[seat].has_finished { return }
     }
 
     @end_phase(edit post)
@@ -108,28 +142,36 @@ fn Room.start_game(edit self, edit post: Mail) {
   var rng = random.new(u64(Random.below(Int.max_value())))
   rng.shuffle(edit @members)
   for edit member in @members { member.wants_game = false }
-  @game = Game(@members.map(member => member.name))
-  for seat, member in @members { member.tell(@view(seat), edit post) }
+  game = Game(@members.map(member => member.name))
+  @play = Play { game, countdown: Countdown(@pace.bargain_time) }
+  @show_everyone(edit post)
 }
 
 fn Room.end_phase(edit self, edit post: Mail) {
-  edit game = @game else panic("only a game has phases")
-  if game.phase is :bargaining {
-    game.open_orders()
+  edit play = @play else panic("only a game has phases")
+  if play.game.phase is :bargaining {
+    play.game.open_orders()
+    play.countdown = Countdown(@pace.order_time)
   } else {
-    results = screen.results(game.resolve_turn())
-    for member in @members { member.tell(results, edit post) }
+    outcome = play.game.resolve_turn()
+    play.countdown = Countdown(@pace.bargain_time)
+    @announce(screen.results(outcome), edit post)
   }
 
-  for seat, member in @members { member.tell(screen.overview(game, seat), edit post) }
-  if game.phase is :over(_) {
-    @game = none
+  @show_everyone(edit post)
+  if @play?.game.phase is some(:over(_)) {
+    @play = none
     @members.retain(member => member.presence is :connected(_))
   }
 }
 
+fn Room.show_everyone(self, edit post: Mail) {
+  for seat, member in @members { member.tell(@view(seat), edit post) }
+}
+
 fn Room.view(self, seat: Seat) -> Text {
-  if @game is some(game) { screen.overview(game, seat) } else { @roll_call() }
+  play = @play else return @roll_call()
+  screen.overview(play.game, seat, play.countdown.deadline - Clock.monotonic())
 }
 
 fn Room.roll_call(self) -> Text {

@@ -6,9 +6,9 @@ import ./picture { draw }
 import ./turn { Outcome }
 
 // The whole game, as one player sees it.
-pub fn overview(game: Game, seat: Seat) -> Text {
+pub fn overview(game: Game, seat: Seat, time_left: Duration) -> Text {
   "\n== Turn {game.turn} of {max_turns} ==\n{draw(game.bucket)}\n{scoreboard(game, seat)}\n"
-    + prompt(game, seat)
+    + prompt(game, seat, time_left)
 }
 
 pub fn results(outcome: Outcome) -> Text { "\n== Results ==\n{story(outcome).join("\n")}" }
@@ -30,10 +30,12 @@ fn scoreboard(game: Game, viewer: Seat) -> Text {
 }
 
 // What the player should do next.
-fn prompt(game: Game, seat: Seat) -> Text {
+fn prompt(game: Game, seat: Seat, time_left: Duration) -> Text {
+  // A phase can outlast its deadline until the timer's next tick.
+  seconds = max(time_left.ms().ceil_div(1000), 0)
   match game.phase {
-    :bargaining => "BARGAIN now. When you've had your say, type: ready"
-    :ordering => "ORDER each crab: CRAB climb left|right|up, CRAB brace|pull OTHER, CRAB grip\n"
+    :bargaining => "BARGAIN ({seconds}s): tell NAME MESSAGE, or say MESSAGE. Then type: ready"
+    :ordering => "ORDERS ({seconds}s): CRAB climb left|right|up, CRAB brace|pull OTHER, CRAB grip\n"
       + "{own_orders(game, seat)} To seal them, type: done"
     :over(ending) => "GAME OVER: {reason(ending)}. {verdict(game)} To play again, type: ready"
   }

@@ -5,7 +5,7 @@ import tasks
 import ./command { Command }
 import ./mail { ClientId, Mail }
 import ./refusal { Refusal }
-import ./room { Room }
+import ./room { Pace, Room }
 
 const max_rooms = 10_000
 const max_outbox_size = 64 << 10  // A client that falls further behind than this is disconnected.
@@ -25,6 +25,7 @@ data Client { outbox: Outbox = Outbox {}, membership: Membership? = none }
 pub shared port Shared = SharedState<State>
 
 pub type State {
+  pace: Pace,
   rooms: Table<Text, Room> = Table(),
   clients: Table<ClientId, Client> = Table(),
   connection_count: Int = 0,
@@ -35,7 +36,9 @@ fn State.visit_tables(edit self, edit visitor: Visitor) {
   @clients.visit(edit visitor)
 }
 
-pub fn new() -> SharedState<State> { shared_state.new(State {}, State.visit_tables) }
+pub fn new(pace: Pace) -> SharedState<State> {
+  shared_state.new(State { pace }, State.visit_tables)
+}
 
 // Woken whenever something is put in this client's outbox.
 pub fn output_signal(client: ClientId) -> tasks.Notify { output_added.derive(Int(client)) }
@@ -73,11 +76,29 @@ fn State.join(edit self, edit tx: Tx, client: ClientId, member: Membership) {
   if not @rooms.has(member.room) {
     if @rooms.size() >= max_rooms { fail Refusal("There are too many rooms. Try later.") }
 
-    @rooms.put(member.room, Room())
+    @rooms.put(member.room, Room(@pace))
   }
 
   @clients.at_to_edit(client).membership = member
   @change_room(edit tx, member.room, (room, post) => room.join(member.name, client, edit post))
+}
+
+pub fn State.due_rooms(self) -> List<Text> {
+  now = Clock.monotonic()
+  @rooms.keys_where((_, room) => room.is_due(now))
+}
+
+pub fn State.tick_room(edit self, edit tx: Tx, name: Str) {
+  if not @rooms.has(name) { return }  // Its last member may have left since it fell due.
+  @change_room(edit tx, name, (room, post) => room.tick(Clock.monotonic(), edit post))
+}
+
+pub fn State.abandon_room(edit self, edit tx: Tx, name: Str) {
+  @rooms.remove(name)
+  for client in @clients.keys_where((_, row) => row.membership?.room == name) {
+    @clients.at_to_edit(client).membership = none
+    @dismiss(edit tx, client, "! Sorry, a fault in the server has ended this game.")
+  }
 }
 
 // Every change to a room goes through here, so that its mail is delivered and it's closed once
