@@ -7,7 +7,11 @@ import ./refusal { Refusal }
 const max_name_size = 16
 const default_room = "beach"
 
-pub type Command = join(name: Text, room: Text) | quit | act(Action)
+pub type Command =
+  | join(name: Text, room: Text)
+  | rejoin(name: Text, room: Text, key: Text)
+  | quit
+  | act(Action)
 
 // What a player can do once they're in a room.
 pub type Action =
@@ -27,6 +31,8 @@ pub fn parse(bytes: [u8]) -> Command? {
     ["join", name] => :join(parse_name(name), default_room)
     ["join", name, room] => :join(parse_name(name), parse_name(room))
     ["join", ..] => fail usage("join NAME [ROOM]")
+    ["rejoin", name, room, key] => :rejoin(parse_name(name), parse_name(room), key)
+    ["rejoin", ..] => fail usage("rejoin NAME ROOM KEY")
     ["quit"] => :quit
     ["say", _, ..] => :act(:say(parse_message(after_first_word(line))))
     ["say"] => fail usage("say MESSAGE")

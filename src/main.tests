@@ -223,3 +223,61 @@ test "silent players can't hold up a game, and orders count even if they aren't 
       == "! Orders open once everyone has typed: ready\n".repeat(2)
   })
 }
+
+// Starts a game, and returns the line that gives ann her seat back.
+fn start_game_with_key() -> Text {
+  greeting = send("ann", "join ann")
+  _ = start_game()
+  (greeting.cut_text("in a game: ").1 else panic("there's no key")).trim()
+}
+
+test "a player who's cut off is waited for, and comes back to her orders" with scenarios {
+  with_server(() => {
+    rejoin = start_game_with_key()
+    screen = all_send("ready")
+    crab = "{screen.cut_text(" ann (you)").0.last_bytes(1)}1"
+    _ = send("ann", "{crab} climb up")
+    close("ann")
+
+    expect send("bob", "done") == "ann was cut off.\nbob is done.\n"
+    expect send("cy", "done").ends_with("cy is done.\n")
+    expect send("new", rejoin).contains("Your orders: {crab} climb up")
+    expect send("new", "done").contains("== Results ==\n{crab} is held down")
+  })
+}
+
+test "only the key takes a seat, and it closes the connection that had it" with scenarios {
+  with_server(() => {
+    rejoin = start_game_with_key()
+    for wrong in [
+      "rejoin ann beach 00",
+      rejoin.replace("ann", "bob"),
+      rejoin.replace("beach", "pier"),
+    ] {
+      reply = write_bytes(wrong, "{wrong}\nlook\n", 1s)
+      expect reply.bytes().ends_with("! No seat has that key. Its game may be over.\n")
+      expect reply.is_closed()
+    }
+
+    expect send("new", rejoin).contains("ann (you)")
+    old_connection = write_bytes("ann", "", 1s)
+    expect old_connection.bytes() == "! You've rejoined from elsewhere.\n"
+    expect old_connection.is_closed()
+    expect send("bob", "tell ann hi") == "ann is back.\n[to ann] hi\n"
+    expect receive("new") == "[bob to you] hi\n"
+  })
+}
+
+test "the wait for a lost player ends, and a deserted room is closed" with scenarios {
+  with_server(() => {
+    _ = start_game()
+    close("ann")
+    for name in ["bob", "cy"] { _ = send(name, "ready") }
+    wait(2m)
+    expect receive("cy").starts_with("ann left.\n\n== Turn 1")
+
+    for name in ["bob", "cy"] { close(name) }
+    wait(125s)
+    expect send("dee", "join dee").contains("In the room: dee.\n")
+  })
+}

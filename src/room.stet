@@ -1,5 +1,6 @@
 // A room, where a group gathers and plays one game after another.
 import random
+import sha256
 import ./command { Action }
 import ./crab { Seat, max_players, min_players }
 import ./game { Game }
@@ -8,6 +9,7 @@ import ./refusal { Refusal }
 import ./screen
 
 const warning_time = 20s
+const reconnect_time = 2m
 
 // The longest that each phase of a turn lasts.
 pub data Pace { bargain_time: Duration, order_time: Duration }
@@ -25,10 +27,17 @@ fn Countdown.is_due(self, now: MonotonicTime) -> Bool {
 // A game in progress, and the time that's left in its phase.
 type Play { game: Game, countdown: Countdown }
 
-// Someone who leaves in the middle of a game keeps their seat, but nobody waits for them.
-type Presence = connected(ClientId) | away
+// Someone who goes in the middle of a game keeps their seat. The others wait for one who was cut
+// off, for a while, but not for one who's away.
+type Presence = connected(ClientId) | cut_off(until: MonotonicTime) | away
 
-type Member { name: Text, presence: Presence, wants_game: Bool = false }
+type Member { name: Text, key: Text, presence: Presence, wants_game: Bool = false }
+
+fn Member.is_overdue(self, now: MonotonicTime) -> Bool {
+  @presence is :cut_off(until) and now >= until
+}
+
+pub data NoSuchSeat {}
 
 // During a game, the members are in order of seat.
 pub type Room { pace: Pace, members: List<Member> = [], play: Play? = none }
@@ -37,7 +46,7 @@ pub fn Room.new(pace: Pace) -> Room { Room { pace } }
 
 pub fn Room.is_deserted(self) -> Bool { @members.all(member => member.presence is :away) }
 
-pub fn Room.join(edit self, name: Str, client: ClientId, edit post: Mail) {
+pub fn Room.join(edit self, name: Str, key: Str, client: ClientId, edit post: Mail) {
   if @play is not none {
     fail Refusal("That room is in the middle of a game. Try another.")
   }
@@ -45,12 +54,29 @@ pub fn Room.join(edit self, name: Str, client: ClientId, edit post: Mail) {
   if @find(name) is not none { fail Refusal("That name is taken.") }
   if @members.size == max_players { fail Refusal("That room is full. Try another.") }
 
-  @members.push(Member { name, presence: :connected(client) })
+  @members.push(Member { name, key, presence: :connected(client) })
   @announce("{name} joined. {@roll_call()}", edit post)
   @members[@seat_of(name)].tell(
     "A game starts when {min_players} to {max_players} players have all typed: ready",
     edit post,
   )
+}
+
+// Returns the client that had the seat until now, if it's still connected.
+pub fn Room.rejoin(edit self, name: Str, key: Str, client: ClientId, edit post: Mail) -> ClientId? {
+  seat = @find(name) else fail NoSuchSeat {}
+  if not sha256.constant_time_eq(@members[seat].key, key) { fail NoSuchSeat {} }
+
+  previous = replace(edit @members[seat].presence, :connected(client))
+  @announce("{name} is back.", edit post)
+  @members[seat].tell(@view(seat), edit post)
+  if previous is :connected(replaced) { replaced } else { none }
+}
+
+pub fn Room.lose_connection(edit self, name: Str, edit post: Mail) {
+  if @play is none { return @leave(name, edit post) }
+  @members[@seat_of(name)].presence = :cut_off(Clock.monotonic() + reconnect_time)
+  @announce("{name} was cut off.", edit post)
 }
 
 pub fn Room.leave(edit self, name: Str, edit post: Mail) {
@@ -85,10 +111,16 @@ pub fn Room.act(edit self, name: Str, action: Action, edit post: Mail) {
 
 // Whether `tick` has anything to do.
 pub fn Room.is_due(self, now: MonotonicTime) -> Bool {
-  @play is some(play) and play.countdown.is_due(now)
+  @members.any(member => member.is_overdue(now))
+    or (@play is some(play) and play.countdown.is_due(now))
 }
 
 pub fn Room.tick(edit self, now: MonotonicTime, edit post: Mail) {
+  // Each departure may end the game, which frees the other empty seats too.
+  while @members.find_where(member => member.is_overdue(now)) is some(seat) {
+    @leave(@members[seat].name, edit post)
+  }
+
   edit play = @play else return
   if now >= play.countdown.deadline {
     @announce("Time's up.", edit post)

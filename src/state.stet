@@ -1,13 +1,14 @@
 // The state that all connections share: the rooms, and an outbox for each client. A change runs on
 // a draft, so if it's refused or panics, the state stays as it was.
+import codec
 import shared_state { SharedState, Table, Tx, Visitor }
 import tasks
 import ./command { Command }
 import ./mail { ClientId, Mail }
 import ./refusal { Refusal }
-import ./room { Pace, Room }
+import ./room { NoSuchSeat, Pace, Room }
 
-const max_rooms = 10_000
+const max_rooms = 100_000
 const max_outbox_size = 64 << 10  // A client that falls further behind than this is disconnected.
 const output_added = tasks.Notify.new()
 
@@ -53,34 +54,59 @@ pub fn State.connect(edit self, edit tx: Tx) -> ClientId {
 
 pub fn State.disconnect(edit self, edit tx: Tx, client: ClientId) {
   if copy @clients.at(client).membership is some(member) {
-    @change_room(edit tx, member.room, (room, post) => room.leave(member.name, edit post))
+    @change_room(edit tx, member.room, (room, post) => room.lose_connection(member.name, edit post))
   }
 
   @clients.remove(client)
 }
 
 pub fn State.run(edit self, edit tx: Tx, client: ClientId, command: Command) {
+  membership = copy @clients.at(client).membership
   match command {
+    :join(_, _) | :rejoin(_, _, _) if membership is not none =>
+      fail Refusal("You're already in a room.")
     :join(name, room) => @join(edit tx, client, Membership { room, name })
-    :quit => @dismiss(edit tx, client, "Goodbye.")
+    :rejoin(name, room, key) => @rejoin(edit tx, client, Membership { room, name }, key) catch _ {
+      @dismiss(edit tx, client, "! No seat has that key. Its game may be over.")
+    }
+    :quit => @quit(edit tx, client)
     :act(action) => {
-      member = copy @clients.at(client).membership else fail Refusal("First type: join NAME [ROOM]")
+      member = membership else fail Refusal("First type: join NAME [ROOM]")
       @change_room(edit tx, member.room, (room, post) => room.act(member.name, action, edit post))
     }
   }
 }
 
 fn State.join(edit self, edit tx: Tx, client: ClientId, member: Membership) {
-  if @clients.at(client).membership is not none { fail Refusal("You're already in a room.") }
-
   if not @rooms.has(member.room) {
     if @rooms.size() >= max_rooms { fail Refusal("There are too many rooms. Try later.") }
-
     @rooms.put(member.room, Room(@pace))
   }
 
+  key = codec.hex(Random.bytes(16))
+  @change_room(edit tx, member.room, (room, post) => room.join(member.name, key, client, edit post))
   @clients.at_to_edit(client).membership = member
-  @change_room(edit tx, member.room, (room, post) => room.join(member.name, client, edit post))
+  @send(edit tx, client, "If you're cut off in a game: rejoin {member.name} {member.room} {key}")
+}
+
+fn State.rejoin(edit self, edit tx: Tx, client: ClientId, member: Membership, key: Str) {
+  if not @rooms.has(member.room) { fail NoSuchSeat {} }
+  previous = @change_room(edit tx, member.room, (room, post) => {
+    room.rejoin(member.name, key, client, edit post)
+  })
+
+  @clients.at_to_edit(client).membership = member
+  if previous is some(replaced) {
+    @dismiss(edit tx, replaced, "! You've rejoined from elsewhere.")
+  }
+}
+
+fn State.quit(edit self, edit tx: Tx, client: ClientId) {
+  if copy @clients.at(client).membership is some(member) {
+    @change_room(edit tx, member.room, (room, post) => room.leave(member.name, edit post))
+  }
+
+  @dismiss(edit tx, client, "Goodbye.")
 }
 
 pub fn State.due_rooms(self) -> List<Text> {
@@ -96,23 +122,23 @@ pub fn State.tick_room(edit self, edit tx: Tx, name: Str) {
 pub fn State.abandon_room(edit self, edit tx: Tx, name: Str) {
   @rooms.remove(name)
   for client in @clients.keys_where((_, row) => row.membership?.room == name) {
-    @clients.at_to_edit(client).membership = none
     @dismiss(edit tx, client, "! Sorry, a fault in the server has ended this game.")
   }
 }
 
 // Every change to a room goes through here, so that its mail is delivered and it's closed once
 // it's deserted.
-fn State.change_room<E>(
+fn State.change_room<R: Owned, E>(
   edit self,
   edit tx: Tx,
   name: Str,
-  change: fn(edit Room, edit Mail) fails E,
-) {
+  change: fn(edit Room, edit Mail) -> R fails E,
+) -> R {
   var post: Mail = []
-  change(edit @rooms.at_to_edit(name), edit post)
+  answer = change(edit @rooms.at_to_edit(name), edit post)
   for letter in post { @send(edit tx, letter.client, letter.text) }
   if @rooms.at(name).is_deserted() { @rooms.remove(name) }
+  answer
 }
 
 pub fn State.send(edit self, edit tx: Tx, client: ClientId, text: Str) {
@@ -123,10 +149,12 @@ pub fn State.send(edit self, edit tx: Tx, client: ClientId, text: Str) {
   tx.wake_all(output_signal(client))
 }
 
-// Sends a last message, after which the connection is closed.
+// Sends a last message to a client that no room refers to, after which its connection is closed.
 fn State.dismiss(edit self, edit tx: Tx, client: ClientId, text: Str) {
   @send(edit tx, client, text)
-  @clients.at_to_edit(client).outbox.is_last = true
+  edit row = @clients.at_to_edit(client)
+  row.outbox.is_last = true
+  row.membership = none
 }
 
 pub fn State.has_output(self, client: ClientId) -> Bool { @clients.at(client).outbox.text != "" }
