@@ -10,12 +10,15 @@ const default_room = "beach"
 pub type Command =
   | join(name: Text, room: Text)
   | rejoin(name: Text, room: Text, key: Text)
+  | help
+  | rules
   | quit
   | act(Action)
 
 // What a player can do once they're in a room.
 pub type Action =
   | look
+  | preview
   | ready
   | submit(Submission)
   | say(message: Text)
@@ -33,6 +36,8 @@ pub fn parse(bytes: [u8]) -> Command? {
     ["join", ..] => fail usage("join NAME [ROOM]")
     ["rejoin", name, room, key] => :rejoin(parse_name(name), parse_name(room), key)
     ["rejoin", ..] => fail usage("rejoin NAME ROOM KEY")
+    ["help"] | ["?"] => :help
+    ["rules"] => :rules
     ["quit"] => :quit
     ["say", _, ..] => :act(:say(parse_message(after_first_word(line))))
     ["say"] => fail usage("say MESSAGE")
@@ -40,10 +45,11 @@ pub fn parse(bytes: [u8]) -> Command? {
       :act(:tell(parse_name(name), parse_message(after_first_word(after_first_word(line)))))
     ["tell", ..] => fail usage("tell NAME MESSAGE")
     ["look"] => :act(:look)
+    ["preview"] => :act(:preview)
     ["ready"] => :act(:ready)
     ["done"] => :act(:submit(:done))
     else => {
-      crab = Crab.parse(words[0]) else fail Refusal("That isn't a command.")
+      crab = Crab.parse(words[0]) else fail Refusal("That isn't a command. For a list, type: help")
       order = parse_order(words[1..])
         else fail usage("{crab} climb left|right|up, {crab} brace|pull OTHER, {crab} grip")
       :act(:submit(:order(crab, order)))

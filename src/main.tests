@@ -129,9 +129,9 @@ test "nobody sees anything of another's orders" with scenarios {
   with_server(() => {
     (a, b, _) = start_game()
     _ = all_send("ready")
-    before = without_clock(send(b, "look"))
+    before = without_clock(send(b, "look\npreview"))
     _ = send(a, "a3 pull b3\na1 brace b1\na2 pull b1")
-    expect without_clock(send(b, "look")) == before
+    expect without_clock(send(b, "look\npreview")) == before
     expect send(b, "a3 grip") == "! A3 isn't yours.\n"
   })
 }
@@ -279,5 +279,24 @@ test "the wait for a lost player ends, and a deserted room is closed" with scena
     for name in ["bob", "cy"] { close(name) }
     wait(125s)
     expect send("dee", "join dee").contains("In the room: dee.\n")
+  })
+}
+
+test "help and the rules can be read before joining" with scenarios {
+  with_server(() => {
+    expect send("ann", "hello").ends_with("! That isn't a command. For a list, type: help\n")
+    expect send("ann", "help").starts_with("== Commands ==\n")
+    expect send("ann", "rules").starts_with("== Rules ==\n")
+  })
+}
+
+test "a preview plays out your own orders, and changes nothing" with scenarios {
+  with_server(() => {
+    (a, _, _) = start_game()
+    _ = all_send("ready")
+    _ = send(a, "a3 climb left")
+    before = without_clock(send(a, "look"))
+    expect send(a, "preview").contains("C3 buckles, and brings down A3.")
+    expect without_clock(send(a, "look")) == before
   })
 }

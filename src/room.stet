@@ -90,6 +90,10 @@ pub fn Room.act(edit self, name: Str, action: Action, edit post: Mail) {
   seat = @seat_of(name)
   match action {
     :look => @members[seat].tell(@view(seat), edit post)
+    :preview => {
+      play = @play else fail Refusal("The game hasn't started.")
+      @members[seat].tell(screen.preview(play.game, seat), edit post)
+    }
     :ready => @mark_ready(seat, edit post)
     :say(message) => {
       @check_talk_is_open()

@@ -3,7 +3,7 @@ import ./crab { Seat, seat_letter }
 import ./explain { listed, story }
 import ./game { Ending, Game, max_turns }
 import ./picture { draw }
-import ./turn { Outcome }
+import ./turn { Outcome, resolve }
 
 // The whole game, as one player sees it.
 pub fn overview(game: Game, seat: Seat, time_left: Duration) -> Text {
@@ -12,6 +12,11 @@ pub fn overview(game: Game, seat: Seat, time_left: Duration) -> Text {
 }
 
 pub fn results(outcome: Outcome) -> Text { "\n== Results ==\n{story(outcome).join("\n")}" }
+
+pub fn preview(game: Game, seat: Seat) -> Text {
+  outcome = resolve(game.bucket, game.orders_from(seat))
+  "\n== If every other crab grips ==\n{story(outcome).join("\n")}\n{draw(outcome.bucket)}"
+}
 
 fn scoreboard(game: Game, viewer: Seat) -> Text {
   var lines = List<Text>()

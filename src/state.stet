@@ -14,8 +14,11 @@ const output_added = tasks.Notify.new()
 
 const welcome = """
   Out of the Bucket: nobody escapes without standing on someone.
-  Type: join NAME [ROOM]
+  Type rules, help, or join NAME [ROOM].
   """
+
+const help_page: Str = embed "help.txt"
+const rules_page: Str = embed "rules.txt"
 
 // What a client has yet to be sent. If `is_last` is set, its connection ends after that.
 pub data Outbox { text: Text = "", is_last: Bool = false }
@@ -69,6 +72,8 @@ pub fn State.run(edit self, edit tx: Tx, client: ClientId, command: Command) {
     :rejoin(name, room, key) => @rejoin(edit tx, client, Membership { room, name }, key) catch _ {
       @dismiss(edit tx, client, "! No seat has that key. Its game may be over.")
     }
+    :help => @send(edit tx, client, help_page.trim_end())
+    :rules => @send(edit tx, client, rules_page.trim_end())
     :quit => @quit(edit tx, client)
     :act(action) => {
       member = membership else fail Refusal("First type: join NAME [ROOM]")
