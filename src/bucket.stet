@@ -16,6 +16,15 @@ pub fn Space.touches(self, other: Space) -> Bool {
 // or two in one space.
 pub data Bucket { piles: List<List<Crab>> }
 
+// How many spaces a crab is in.
+pub spec fn Bucket.copies(self, crab: Crab) -> Int { @piles.sum(pile => pile.count_of(crab)) }
+
+pub proof fn nobody_floats(bucket: Bucket, space: Space) {
+  require bucket.crab_at(space) is not none
+
+  claim space.level == 1 or bucket.crab_at(Space { ..space, level: space.level - 1 }) is not none
+}
+
 // The opening heap. Everyone has a crab on each level, and the last pile is empty.
 pub fn Bucket.new(players: PlayerCount) -> Bucket {
   var piles = List.filled_by(players, pile => {
@@ -39,6 +48,8 @@ pub fn Bucket.crab_at(self, space: Space) -> Crab? {
 pub fn Bucket.has(self, crab: Crab) -> Bool { @piles.any(pile => pile.has(crab)) }
 
 pub fn Bucket.space_of(self, crab: Crab) -> Space {
+  claim @crab_at(result) == crab
+
   for pile, crabs in @piles {
     if crabs.find(crab) is some(below) { return Space { pile, level: below + 1 } }
   }
@@ -67,13 +78,25 @@ pub fn Bucket.is_wobbly(self, crab: Crab) -> Bool {
 
 // Takes a crab out of its pile. Those above it drop.
 pub fn Bucket.remove(edit self, crab: Crab) {
+  claim every other: Crab {
+    @copies(other) + [crab].count_of(other) == (old self).copies(other)
+  }
+
   Space { pile, level } = @space_of(crab)
   _ = @piles[pile].remove(level - 1)
 }
 
-pub fn Bucket.put_on(edit self, pile: Int, crab: Crab) { @piles[pile].push(crab) }
+pub fn Bucket.put_on(edit self, pile: Int, crab: Crab) {
+  claim every other: Crab {
+    @copies(other) == (old self).copies(other) + [crab].count_of(other)
+  }
+
+  @piles[pile].push(crab)
+}
 
 pub fn Bucket.swap_with_rider(edit self, crab: Crab) {
+  claim every other: Crab { @copies(other) == (old self).copies(other) }
+
   Space { pile, level } = @space_of(crab)
   @piles[pile].swap(level - 1, level)
 }

@@ -23,8 +23,22 @@ pub fn Outcome.points(self, seat: Seat) -> Int {
     + support_points * @escapes.sum(escape => escape.stood_on.count(crab => crab.owner == seat))
 }
 
+spec fn times_fallen(falls: [Fall], crab: Crab) -> Int { falls.count(fall => fall.crab == crab) }
+
+pub spec fn times_escaped(escapes: [Escape], crab: Crab) -> Int {
+  escapes.count(escape => escape.crab == crab)
+}
+
 // Every order has to be one that `objection` allows.
 pub fn resolve(before: Bucket, orders: Orders) -> Outcome {
+  // No crab vanishes or doubles.
+  claim every each: Crab {
+    result.bucket.copies(each) + times_escaped(result.escapes, each) == before.copies(each)
+  }
+
+  // Nobody escapes without standing on someone.
+  claim every escape in result.escapes { escape.stood_on.size >= 3 }
+
   forces = Forces(before, orders)
   var bucket = before
   var falls = pull_out(edit bucket, forces)
@@ -36,6 +50,10 @@ pub fn resolve(before: Bucket, orders: Orders) -> Outcome {
 }
 
 fn pull_out(edit bucket: Bucket, forces: Forces) -> List<Fall> {
+  claim every each: Crab {
+    bucket.copies(each) + times_fallen(result, each) == (old bucket).copies(each)
+  }
+
   var falls = List<Fall>()
   for crab in forces.loose {
     falls.push(Fall { crab, pile: bucket.space_of(crab).pile, cause: :pulled })
@@ -46,6 +64,8 @@ fn pull_out(edit bucket: Bucket, forces: Forces) -> List<Fall> {
 }
 
 fn make_climbs(edit bucket: Bucket, forces: Forces) {
+  claim every each: Crab { bucket.copies(each) == (old bucket).copies(each) }
+
   for crab in forces.bucket.crabs() {
     verdict = judge(forces, crab) else continue
     match verdict {
@@ -61,6 +81,10 @@ fn make_climbs(edit bucket: Bucket, forces: Forces) {
 
 // The part of a tower that falls has no crab beside it, so its fall can't weaken another pile.
 fn topple(edit bucket: Bucket, forces: Forces) -> List<Fall> {
+  claim every each: Crab {
+    bucket.copies(each) + times_fallen(result, each) == (old bucket).copies(each)
+  }
+
   var falls = List<Fall>()
   for pile in 0..bucket.width() {
     crabs = bucket.piles[pile]
@@ -78,6 +102,12 @@ fn topple(edit bucket: Bucket, forces: Forces) -> List<Fall> {
 // A crab is out if it climbed onto a full pile, or up from the top of one, and that pile has lost
 // nobody since.
 fn let_out(edit bucket: Bucket, forces: Forces) -> List<Escape> {
+  claim every each: Crab {
+    bucket.copies(each) + times_escaped(result, each) == (old bucket).copies(each)
+  }
+
+  claim every escape in result { escape.stood_on.size >= 3 }
+
   var escapes = List<Escape>()
   for pile in 0..bucket.width() {
     crabs = bucket.piles[pile]
@@ -94,6 +124,10 @@ fn let_out(edit bucket: Bucket, forces: Forces) -> List<Escape> {
 }
 
 fn land(edit bucket: Bucket, falls: [Fall]) {
+  claim every each: Crab {
+    bucket.copies(each) == (old bucket).copies(each) + times_fallen(falls, each)
+  }
+
   for fall in falls { bucket.put_on(landing_pile(bucket, fall.pile), fall.crab) }
 }
 
