@@ -15,6 +15,14 @@ pub type Verdict =
 
 // Returns none if the crab wasn't told to climb.
 pub fn judge(forces: Forces, crab: Crab) -> Verdict? {
+  // A climb succeeds only if it's stronger than all that opposes it, so a tie moves nobody.
+  claim if result is some(:overtakes(rider)) { forces.strength(crab) > forces.hold(rider) }
+  claim if result is some(:mounts(_)) {
+    every other in forces.bucket.crabs() {
+      if are_rivals(forces, crab, other) { forces.strength(crab) > forces.strength(other) }
+    }
+  }
+
   :climb(direction) = forces.orders.given_to(crab) else return none
   if forces.loose.has(crab) { return :pulled_loose }
   if forces.bucket.rider(crab) is some(rider) { return judge_overtaking(forces, crab, rider) }
@@ -25,6 +33,17 @@ pub fn judge(forces: Forces, crab: Crab) -> Verdict? {
   })
 
   if blocker is some(rival) { :blocked(rival) } else { :mounts(pile) }
+}
+
+// Two climbers never get the same space, or pass through each other.
+pub proof fn climbers_never_collide(forces: Forces, one: Crab, two: Crab) {
+  require one != two, forces.bucket.crabs().has(one), forces.bucket.crabs().has(two)
+
+  claim if judge(forces, one) is some(:mounts(first))
+      and judge(forces, two) is some(:mounts(second)) {
+    first != second
+      and (first, second) != (forces.bucket.space_of(two).pile, forces.bucket.space_of(one).pile)
+  }
 }
 
 fn judge_overtaking(forces: Forces, crab: Crab, rider: Crab) -> Verdict {

@@ -13,11 +13,32 @@ pub type Forces {
 // Pulling a helper away weakens the crab that it braced, which may come loose in its turn. That
 // never makes another crab safer, so it doesn't matter which one is looked at first.
 pub fn Forces.new(bucket: Bucket, orders: Orders) -> Forces {
+  claim result.bucket == bucket and result.orders == orders
+
+  // A crab comes loose just when the pull on it is greater than its hold, so a tie moves nobody.
+  claim every each in bucket.crabs() {
+    result.loose.has(each) == (result.net_pull(each) > result.hold(each))
+  }
+
   var forces = Forces { bucket, orders }
   loop {
+    invariant forces.bucket == bucket and forces.orders == orders
+    invariant every each in forces.loose { forces.net_pull(each) > forces.hold(each) }
+
     next = bucket.crabs().first_where(crab => forces.is_giving_way(crab)) else return forces
+    spec earlier = forces
     forces.loose.push(next)
+    prove every each: Crab { forces.hold(each) <= earlier.hold(each) } by {
+      holds_only_weaken(earlier, forces, each)
+    }
   }
+}
+
+proof fn holds_only_weaken(earlier: Forces, later: Forces, crab: Crab) {
+  require later.bucket == earlier.bucket and later.orders == earlier.orders
+  require every each in earlier.loose { later.loose.has(each) }
+
+  claim later.braces(crab) <= earlier.braces(crab)
 }
 
 fn Forces.is_giving_way(self, crab: Crab) -> Bool {
@@ -30,6 +51,9 @@ pub fn Forces.is_tug_of_war(self, crab: Crab, other: Crab) -> Bool {
 }
 
 pub fn Forces.pullers(self, crab: Crab) -> List<Crab> {
+  // A pull that's returned doesn't count.
+  claim if @orders.given_to(crab) is :pull(target) { not result.has(target) }
+
   @bucket.crabs().filter(other => {
     @orders.given_to(other) == :pull(crab) and not @is_tug_of_war(crab, other)
   })
@@ -37,8 +61,15 @@ pub fn Forces.pullers(self, crab: Crab) -> List<Crab> {
 
 // What's left of the pulls on a crab once those from opposite sides have canceled.
 pub fn Forces.net_pull(self, crab: Crab) -> Int {
+  // So however weak its hold, a crab stays put if it's pulled from just its left and its right.
+  claim if @pullers(crab) is [left, right]
+      and @bucket.space_of(left).pile < @bucket.space_of(crab).pile < @bucket.space_of(right).pile {
+    result == 0
+  }
+
   home = @bucket.space_of(crab).pile
   piles = @pullers(crab).map(puller => @bucket.space_of(puller).pile)
+  prove if piles.size == 2 { piles == [piles[0], piles[1]] }
   sideways = piles.count(pile => pile < home) - piles.count(pile => pile > home)
   sideways.abs() + piles.count(pile => pile == home)
 }
@@ -56,3 +87,20 @@ pub fn Forces.hold(self, crab: Crab) -> Int {
 
 // How hard a crab climbs, which is also how many levels it can rise.
 pub fn Forces.strength(self, crab: Crab) -> Int { 1 + @braces(crab) }
+
+// A helper that's pulled away is worth no more than if it had never been told to brace.
+pub proof fn a_lost_helper_is_no_help(forces: Forces, without: Forces, helper: Crab, crab: Crab) {
+  require forces.loose.has(helper)
+  require without.bucket == forces.bucket and without.loose == forces.loose
+  require every other: Crab {
+    other == helper or without.orders.given_to(other) == forces.orders.given_to(other)
+  }
+
+  claim forces.braces(crab) == without.braces(crab)
+
+  count_same(
+    forces.bucket.crabs(),
+    other => forces.orders.given_to(other) == :brace(crab) and not forces.loose.has(other),
+    other => without.orders.given_to(other) == :brace(crab) and not without.loose.has(other),
+  )
+}
