@@ -27,6 +27,10 @@ pub proof fn nobody_floats(bucket: Bucket, space: Space) {
 
 // The opening heap. Everyone has a crab on each level, and the last pile is empty.
 pub fn Bucket.new(players: PlayerCount) -> Bucket {
+  claim every each: Crab {
+    result.copies(each) == if each.owner < players { 1 } else { 0 }
+  }
+
   var piles = List.filled_by(players, pile => {
     List.filled_by(crabs_per_player, index => Crab { owner: (pile + index) % players, index })
   })

@@ -3,7 +3,7 @@ import ./bucket { Bucket, rim }
 import ./crab { Crab, Seat, max_players, min_players }
 import ./orders { Order, Orders, objection }
 import ./refusal { Refusal }
-import ./turn { Outcome, resolve }
+import ./turn { Outcome, resolve, times_escaped }
 
 pub const max_turns = 12
 
@@ -24,6 +24,8 @@ pub type Game {
   pub readonly phase: Phase = :bargaining,
   orders: Orders = Orders(),
 }
+  // No crab is ever in two spaces.
+  claim every each: Crab { @bucket.copies(each) <= 1 }
 
 // The names are in order of seat.
 pub fn Game.new(names: [Text]) -> Game {
@@ -51,6 +53,12 @@ pub fn Game.open_orders(edit self) {
 
 // Sealing is final. Otherwise a change of mind would race with the last player's `done`.
 pub fn Game.submit(edit self, seat: Seat, submission: Submission) {
+  // Giving an order changes nothing that another player can see.
+  claim if submission is :order(_, _) { identical(self, Game { ..old self, orders: @orders }) }
+  claim every other: Seat {
+    other == seat or @orders_from(other) == (old self).orders_from(other)
+  }
+
   if @phase is not :ordering { fail Refusal("Orders open once everyone has typed: ready") }
   if @players[seat].has_finished { fail Refusal("Your orders are already sealed.") }
 
@@ -64,8 +72,37 @@ pub fn Game.submit(edit self, seat: Seat, submission: Submission) {
   }
 }
 
+// Whichever of two players submits first, each gets the same answer, and the game is left the same.
+pub fn submissions_commute(game: Game, one: (Seat, Submission), two: (Seat, Submission)) -> Bool {
+  require one.0 != two.0
+  claim result
+
+  var forward = game, backward = game
+  one_first = answer(edit forward, one.0, one.1)
+  two_second = answer(edit forward, two.0, two.1)
+  two_first = answer(edit backward, two.0, two.1)
+  one_second = answer(edit backward, one.0, one.1)
+  forward == backward and one_first == one_second and two_first == two_second
+}
+
+fn answer(edit game: Game, seat: Seat, submission: Submission) -> Refusal? {
+  game.submit(seat, submission) catch refusal { return refusal }
+  none
+}
+
 pub fn Game.resolve_turn(edit self) -> Outcome {
   require @phase is :ordering
+  claim every each: Crab {
+    @bucket.copies(each) + times_escaped(result.escapes, each) == (old @bucket).copies(each)
+  }
+
+  // A player gets 3 points for each crab that escapes, 1 for each that's stood on, and no others.
+  claim @players.size == old @players.size
+  claim every seat in 0..@players.size {
+    @players[seat].score - (old @players)[seat].score
+      == 3 * result.escapes.count(escape => escape.crab.owner == seat)
+        + result.escapes.sum(escape => escape.stood_on.count(crab => crab.owner == seat))
+  }
 
   outcome = resolve(@bucket, @orders)
   @bucket = outcome.bucket

@@ -136,6 +136,14 @@ pub fn Room.tick(edit self, now: MonotonicTime, edit post: Mail) {
 }
 
 fn Room.whisper(self, sender: Str, receiver: Str, message: Str, edit post: Mail) {
+  // Nothing is posted to anyone but these two.
+  claim every letter in post[(old post).size..] {
+    any member in @members {
+      member.presence == :connected(letter.client)
+        and (member.name == sender or member.name == receiver)
+    }
+  }
+
   @check_talk_is_open()
   seat = @find(receiver) else fail Refusal("There's no {receiver} in this room.")
   if @members[seat].presence is not :connected(_) { fail Refusal("{receiver} isn't connected.") }
