@@ -1,0 +1,68 @@
+import random
+
+fn empty_state() -> State { State { pace: Pace { bargain_time: 3m, order_time: 2m } } }
+
+fn State.enter(edit self, edit tx: Tx, name: Str, room: Str) -> ClientId {
+  client = @connect(edit tx)
+  @run(edit tx, client, :join(name, room))
+  client
+}
+
+test "a client that never reads is dropped, and the others carry on" {
+  var state = empty_state(), tx = Tx.for_test()
+  ann = state.enter(edit tx, "ann", "beach")
+  bob = state.enter(edit tx, "bob", "beach")
+  for _ in 0..100 {
+    state.run(edit tx, ann, :act(:say("x".repeat(990))))
+    expect not state.take_outbox(ann).is_last
+  }
+
+  outbox = state.take_outbox(bob)
+  expect outbox.is_last and outbox.text.ends_with("x\n! You fell too far behind.\n")
+  expect outbox.text.size < 65 << 10
+}
+
+test "a room that's abandoned takes only its own clients with it" {
+  var state = empty_state(), tx = Tx.for_test()
+  ann = state.enter(edit tx, "ann", "beach")
+  bob = state.enter(edit tx, "bob", "pier")
+  state.abandon_room(edit tx, "beach")
+  expect state.take_outbox(ann).is_last and not state.take_outbox(bob).is_last
+  state.disconnect(edit tx, ann)
+  expect state.rooms.keys() == ["pier"]
+}
+
+test "however players come and go, nothing is left once they've all gone" (seed: u64) {
+  var state = empty_state(), tx = Tx.for_test(), rng = random.new(seed)
+  var clients = List.filled_by(4, _ => state.connect(edit tx))
+  var rejoin_lines = List.filled_by(4, i => "rejoin p{i} beach unknown")
+  for _ in 0..400 {
+    who = rng.below(4)
+    line = match rng.below(20) {
+      0 => "quit"
+      1..=3 => rejoin_lines[who]
+      4..=6 => "join p{who}"
+      7 => "tell p{rng.below(4)} hello"
+      8 => "preview"
+      9..=14 => "ready"
+      else => "done"
+    }
+
+    state.run(edit tx, clients[who], command.parse(line) else panic("it's blank")) catch _ {}
+    outbox = state.take_outbox(clients[who])
+    if outbox.text.cut_text("in a game: ").1 is some(rejoin) { rejoin_lines[who] = rejoin }
+    if outbox.is_last or rng.below(30) == 0 {
+      state.disconnect(edit tx, clients[who])
+      clients[who] = state.connect(edit tx)
+    }
+
+    _ = tasks.sleep(20s)
+    for name in state.due_rooms() { state.tick_room(edit tx, name) }
+    expect state.due_rooms() == []
+  }
+
+  for client in clients { state.disconnect(edit tx, client) }
+  _ = tasks.sleep(2m)
+  state.tick_room(edit tx, "beach")
+  expect state.rooms.is_empty() and state.clients.is_empty()
+}
