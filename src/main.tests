@@ -300,3 +300,12 @@ test "a preview plays out your own orders, and changes nothing" with scenarios {
     expect without_clock(send(a, "look")) == before
   })
 }
+
+test "a line that's too long costs a stranger the connection, but not a player" with scenarios {
+  with_server(() => {
+    _ = send("ann", "join ann")
+    expect send("ann", "say {"x".repeat(5000)}\nsay hi") == "! That line is too long.\n[ann] hi\n"
+    expect write_bytes("stranger", "{"x".repeat(5000)}\njoin bob\n", 1s).is_closed()
+    expect receive("ann") == ""
+  })
+}

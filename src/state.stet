@@ -162,6 +162,10 @@ fn State.dismiss(edit self, edit tx: Tx, client: ClientId, text: Str) {
   row.membership = none
 }
 
+pub fn State.is_in_room(self, client: ClientId) -> Bool {
+  @clients.at(client).membership is not none
+}
+
 pub fn State.has_output(self, client: ClientId) -> Bool { @clients.at(client).outbox.text != "" }
 
 pub fn State.take_outbox(edit self, client: ClientId) -> Outbox {

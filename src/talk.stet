@@ -6,6 +6,7 @@ import tasks
 import server/listener
 import ./command
 import ./mail { ClientId }
+import ./refusal { Refusal }
 import ./state { Shared, output_signal }
 
 const max_line_size = 1000
@@ -38,18 +39,38 @@ pub fn handle_connection(edit connection: listener.Connection) {
     connection.send(outbox.text)
     if outbox.is_last { return }
 
-    connection.mark_idle()
-    line = connection.read_line_or(
-      max_line_size,
-      output_signal(client),
-      () => shared_state.read(Shared, state => state.has_output(client)),
-    ) else continue
-
-    wait_for_allowance(edit connection, edit allowance)
-    run_line(client, line) catch refusal {
-      shared_state.change(Shared, (state, tx) => state.send(edit tx, client, "! {refusal.reason}"))
+    run_next_line(edit connection, client, edit allowance) catch Refusal { reason } {
+      shared_state.change(Shared, (state, tx) => state.send(edit tx, client, "! {reason}"))
     }
   }
+}
+
+// Returns without a line if there's something to send first.
+fn run_next_line(
+  edit connection: listener.Connection,
+  client: ClientId,
+  edit allowance: rate_limit.Bucket,
+) {
+  connection.mark_idle()
+  input = connection.read_line_or(
+    max_line_size,
+    output_signal(client),
+    () => shared_state.read(Shared, state => state.has_output(client)),
+  ) catch :too_long {
+    // A stranger may be speaking some other protocol, but a player has only pasted too much.
+    if not shared_state.read(Shared, state => state.is_in_room(client)) {
+      fail listener.EndReason.too_long
+    }
+
+    connection.skip_line()
+    wait_for_allowance(edit connection, edit allowance)
+    fail Refusal("That line is too long.")
+  }
+
+  line = input else return
+  wait_for_allowance(edit connection, edit allowance)
+  parsed = command.parse(line) else return
+  shared_state.change(Shared, (state, tx) => state.run(edit tx, client, parsed))
 }
 
 fn wait_for_allowance(edit connection: listener.Connection, edit allowance: rate_limit.Bucket) {
@@ -57,11 +78,6 @@ fn wait_for_allowance(edit connection: listener.Connection, edit allowance: rate
     connection.flush()
     if tasks.sleep(delay) is not :woke { fail listener.EndReason.draining }
   }
-}
-
-fn run_line(client: ClientId, line: [u8]) {
-  parsed = command.parse(line) else return
-  shared_state.change(Shared, (state, tx) => state.run(edit tx, client, parsed))
 }
 
 // The listener calls this whenever a connection ends, unless handle_connection returned normally.

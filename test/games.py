@@ -97,7 +97,7 @@ async def play(room):
 
     players[0].send("x" * (MAX_LINE + 1))
     await players[0].read_until("! That line is too long.")
-    await all_send(players[1:], "quit", "Goodbye.")
+    await all_send(players, "quit", "Goodbye.")
     for player in players:
         player.writer.close()
     return 3 * size - len(inside)
