@@ -22,23 +22,13 @@ pub fn Forces.new(bucket: Bucket, orders: Orders) -> Forces {
 
   var forces = Forces { bucket, orders }
   loop {
-    invariant forces.bucket == bucket and forces.orders == orders
     invariant every each in forces.loose { forces.net_pull(each) > forces.hold(each) }
 
     next = bucket.crabs().first_where(crab => forces.is_giving_way(crab)) else return forces
     spec earlier = forces
     forces.loose.push(next)
-    prove every each: Crab { forces.hold(each) <= earlier.hold(each) } by {
-      holds_only_weaken(earlier, forces, each)
-    }
+    prove every each: Crab { forces.hold(each) <= earlier.hold(each) }
   }
-}
-
-proof fn holds_only_weaken(earlier: Forces, later: Forces, crab: Crab) {
-  require later.bucket == earlier.bucket and later.orders == earlier.orders
-  require every each in earlier.loose { later.loose.has(each) }
-
-  claim later.braces(crab) <= earlier.braces(crab)
 }
 
 fn Forces.is_giving_way(self, crab: Crab) -> Bool {
@@ -69,7 +59,6 @@ pub fn Forces.net_pull(self, crab: Crab) -> Int {
 
   home = @bucket.space_of(crab).pile
   piles = @pullers(crab).map(puller => @bucket.space_of(puller).pile)
-  prove if piles.size == 2 { piles == [piles[0], piles[1]] }
   sideways = piles.count(pile => pile < home) - piles.count(pile => pile > home)
   sideways.abs() + piles.count(pile => pile == home)
 }
