@@ -309,3 +309,14 @@ test "a line that's too long costs a stranger the connection, but not a player" 
     expect receive("ann") == ""
   })
 }
+
+test "a player who has finished isn't asked to again" with scenarios {
+  with_server(() => {
+    _ = start_game()
+    expect send("ann", "ready\nlook").ends_with("You can still talk.\n")
+    _ = send("bob", "ready")
+    _ = send("cy", "ready")
+    expect send("ann", "done\nlook").contains("WAITING for the others")
+    expect send("bob", "look").contains(" ann: 0 points, done\n")
+  })
+}

@@ -39,6 +39,10 @@ fn prompt(game: Game, seat: Seat, time_left: Duration) -> Text {
   // A phase can outlast its deadline until the timer's next tick.
   seconds = max(time_left.ms().ceil_div(1000), 0)
   match game.phase {
+    :bargaining if game.players[seat].has_finished =>
+      "WAITING for the others ({seconds}s). You can still talk."
+    :ordering if game.players[seat].has_finished =>
+      "WAITING for the others ({seconds}s). {own_orders(game, seat)}"
     :bargaining => "BARGAIN ({seconds}s): tell NAME MESSAGE, or say MESSAGE. Then type: ready"
     :ordering => "ORDERS ({seconds}s): CRAB climb left|right|up, CRAB brace|pull OTHER, CRAB grip\n"
       + "{own_orders(game, seat)} To seal them, type: done"
