@@ -1,7 +1,7 @@
 # Notes
 
 ## Open questions
-- SPEC.md gives no numbers, and doesn't say how strong each order is, when a tower falls or when a game ends. Those are decided here.
+- SPEC.md gives no numbers, and doesn't say how strong each order is, when a tower falls or when a game ends. src/rules.txt, which README.md links to, has what was decided. It was balanced with simple bots and not with people. They got one crab out of a three-player bucket in a typical game if two were allied, and usually none otherwise. Is that hard enough, or too hard?
 - Should a game outlast a restart of the server? SPEC.md doesn't ask for it, so games are kept in memory only.
 
 ## What must always hold
@@ -12,3 +12,18 @@
 5. Nobody escapes without standing on someone, and points go only to escapees and those they stood on.
 6. The result is the same in whatever order we submit.
 7. Nobody sees my orders before the turn is resolved, or reads what I told someone else in private.
+
+## Other rules that a player would notice
+- Seats are drawn by lot. There's one more pile than there are players, and everyone starts with a crab on each of levels 1 to 3.
+- Fallen crabs land one at a time: those pulled loose, and then those from towers. Each group goes from the left and from the floor up, except that a crab that came loose for want of a helper lands after it.
+- A crab that's pulled out from low down can land higher than it was. You may pull your own.
+- Orders are refused during bargaining, and talk is refused while orders are open.
+- `ready` and `done` can't be taken back, and everyone sees who has typed them.
+- When time runs out, the orders given so far count, sealed or not. There's a warning 20 seconds before.
+- A player who's cut off in a game is waited for, for up to two minutes or until the phase's time is up. One who quits isn't. Their crabs stay, and grip once their orders have run out, and `rejoin` with their key gives the seat back.
+- A wrong key closes the connection. A right one closes any connection that still has the seat.
+- Anyone who knows a room's name may join it between games. A room closes when nobody is in it or being waited for.
+- Names and rooms are up to 16 ASCII letters and digits, and case is ignored. A message can't have control characters.
+- A line is at most 1,000 bytes. After a burst of 30, a client's lines are read at 10 a second.
+- A client is disconnected after an hour without a line, or once 64 KiB is waiting to be sent to it.
+- A refusal begins with `!` and changes nothing.
