@@ -47,3 +47,18 @@ pub fn random_orders(bucket: Bucket, edit rng: random.Rng) -> Orders {
 
   orders
 }
+
+// Any position that a bucket has room for, with some crabs already out and many piles full.
+pub fn random_heap(edit rng: random.Rng) -> Bucket {
+  players = 3 + rng.below(5)
+  var crabs = Bucket(players).crabs(), piles = List.filled(players + 1, List<Crab>())
+  rng.shuffle(edit crabs)
+  for edit pile in piles {
+    for _ in 0..min(rng.below(7), 4) {
+      if crabs.pop() is some(crab) { pile.push(crab) }
+    }
+  }
+
+  rng.shuffle(edit piles)
+  Bucket { piles }
+}

@@ -49,6 +49,16 @@ test "one betrayal brings down a whole tower" {
   expect betrayed.bucket == heap("C1 | B2 A2 | B1 | C2 A1")
 }
 
+test "a crab on level 3 buckles when its helper is pulled away" {
+  piles = "B3 | C1 C2 | B1 B2 A2 A1 | C3 A3"
+  deal = "A1 climb up, C2 brace A2"
+  expect outcome(piles, deal).points(0) == 4
+
+  betrayed = outcome(piles, "{deal}, B3 pull C2")
+  expect betrayed.escapes == []
+  expect "{betrayed.falls.map(fall => fall.crab)}" == "[C2, A2, A1]"
+}
+
 test "a tower needs its braces every turn, starting with the one in which it's built" {
   expect after("B1 | A1 A2 A3 |", "") == heap("B1 A3 | A1 | A2")
   expect after("B1 B2 | A1 A2 |", "B2 climb right") == heap("B1 B2 | A1 | A2")
