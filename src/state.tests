@@ -1,4 +1,7 @@
 import random
+import sim
+import system
+import ./timer
 
 fn empty_state() -> State { State { pace: Pace { bargain_time: 3m, order_time: 2m } } }
 
@@ -30,6 +33,39 @@ test "a room that's abandoned takes only its own clients with it" {
   expect state.take_outbox(ann).is_last and not state.take_outbox(bob).is_last
   state.disconnect(edit tx, ann)
   expect state.rooms.keys() == ["pier"]
+}
+
+// Starts a game, and returns its three clients.
+fn State.start_game(edit self, edit tx: Tx, room: Str) -> List<ClientId> {
+  clients = ["ann", "bob", "cy"].map(name => @enter(edit tx, name, room))
+  for client in clients { @run(edit tx, client, :act(:ready)) }
+  for client in clients { _ = @take_outbox(client) }
+  clients
+}
+
+fn outbox_of(client: ClientId) -> Outbox {
+  shared_state.change(Shared, (state, _) => state.take_outbox(client))
+}
+
+test "the timer closes a room that panics, just once, and the other rooms carry on" {
+  var start = empty_state(), tx = Tx.for_test()
+  broken = start.start_game(edit tx, "beach")
+  healthy = start.start_game(edit tx, "pier")
+
+  // No player can cause a panic, so plant a fault: the room has a member with no outbox.
+  start.clients.remove(broken[2])
+  sim.allow_panics(1)
+  with Shared = shared_state.new(start, State.visit_tables), Log = system.FakeLog.new() {
+    _ = tasks.within(190s, timer.run)
+    for client in broken[..2] {
+      expect outbox_of(client)
+        == Outbox { text: "! Sorry, a fault in the server has ended this game.\n", is_last: true }
+    }
+
+    for client in healthy { expect outbox_of(client).text.contains("ORDERS (120s)") }
+    expect shared_state.read(Shared, state => state.rooms.keys()) == ["pier"]
+    expect Log.line.calls.size == 1
+  }
 }
 
 test "however players come and go, nothing is left once they've all gone" (seed: u64) {
