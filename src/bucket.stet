@@ -19,6 +19,49 @@ pub data Bucket { piles: List<List<Crab>> }
 // How many spaces a crab is in.
 pub spec fn Bucket.copies(self, crab: Crab) -> Int { @piles.sum(pile => pile.count_of(crab)) }
 
+pub spec fn Bucket.has_no_doubles(self) -> Bool {
+  every crab: Crab { @copies(crab) <= 1 }
+}
+
+// The pile that a crab is in, or -1 if it isn't in the bucket.
+pub spec fn Bucket.pile_of(self, crab: Crab) -> Int {
+  opaque
+
+  claim -1 <= result < @piles.size
+  claim if result >= 0 { @piles[result].has(crab) }
+  claim (result >= 0) == (@copies(crab) > 0)
+  claim (result >= 0) == any pile in @piles { pile.has(crab) }
+
+  @piles.find_where(pile => pile.has(crab)) else -1
+}
+
+// The level that a crab is on, or 0 if it isn't in the bucket.
+pub spec fn Bucket.level_of(self, crab: Crab) -> Int {
+  opaque
+
+  claim if @pile_of(crab) >= 0 {
+    1 <= result <= @piles[@pile_of(crab)].size and @piles[@pile_of(crab)][result - 1] == crab
+  } else {
+    result == 0
+  }
+
+  pile = @piles.get(@pile_of(crab)) else return 0
+  1 + (pile.find_where(other => other == crab) else -1)
+}
+
+pub spec fn Bucket.holds(self, crab: Crab) -> Bool { @pile_of(crab) >= 0 }
+
+// A crab that isn't doubled is only where `pile_of` and `level_of` say.
+pub proof fn found_where_it_is(bucket: Bucket) {
+  require bucket.has_no_doubles()
+
+  claim every pile, crabs in bucket.piles {
+    every below, crab in crabs {
+      bucket.pile_of(crab) == pile and bucket.level_of(crab) == below + 1
+    }
+  }
+}
+
 pub proof fn nobody_floats(bucket: Bucket, space: Space) {
   require bucket.crab_at(space) is not none
 
@@ -53,6 +96,7 @@ pub fn Bucket.has(self, crab: Crab) -> Bool { @piles.any(pile => pile.has(crab))
 
 pub fn Bucket.space_of(self, crab: Crab) -> Space {
   claim @crab_at(result) == crab
+  claim result.pile == @pile_of(crab) and result.level == @level_of(crab)
 
   for pile, crabs in @piles {
     if crabs.find(crab) is some(below) { return Space { pile, level: below + 1 } }

@@ -41,6 +41,8 @@ pub fn Forces.is_tug_of_war(self, crab: Crab, other: Crab) -> Bool {
 }
 
 pub fn Forces.pullers(self, crab: Crab) -> List<Crab> {
+  claim result == @bucket.crabs().filter(other => @is_pulling(other, crab))
+
   // A pull that's returned doesn't count.
   claim if @orders.given_to(crab) is :pull(target) { not result.has(target) }
 
@@ -49,8 +51,22 @@ pub fn Forces.pullers(self, crab: Crab) -> List<Crab> {
   })
 }
 
+// A pull that's returned doesn't count.
+spec fn Forces.is_pulling(self, puller: Crab, crab: Crab) -> Bool {
+  @orders.given_to(puller) == :pull(crab) and @orders.given_to(crab) != :pull(puller)
+}
+
+// How many pulls on a crab come from its left (-1), its own pile (0) or its right (1).
+pub spec fn Forces.pulls_from(self, crab: Crab, side: Int) -> Int {
+  @bucket.crabs()
+    .filter(other => @is_pulling(other, crab))
+    .count(other => (@bucket.pile_of(other) - @bucket.pile_of(crab)).sign() == side)
+}
+
 // What's left of the pulls on a crab once those from opposite sides have canceled.
 pub fn Forces.net_pull(self, crab: Crab) -> Int {
+  claim result == (@pulls_from(crab, -1) - @pulls_from(crab, 1)).abs() + @pulls_from(crab, 0)
+
   // So however weak its hold, a crab stays put if it's pulled from just its left and its right.
   claim if @pullers(crab) is [left, right]
       and @bucket.space_of(left).pile < @bucket.space_of(crab).pile < @bucket.space_of(right).pile {
@@ -59,8 +75,28 @@ pub fn Forces.net_pull(self, crab: Crab) -> Int {
 
   home = @bucket.space_of(crab).pile
   piles = @pullers(crab).map(puller => @bucket.space_of(puller).pile)
+  proof counts_pulls_from(self, crab, piles, -1, pile => pile < home)
+  proof counts_pulls_from(self, crab, piles, 0, pile => pile == home)
+  proof counts_pulls_from(self, crab, piles, 1, pile => pile > home)
   sideways = piles.count(pile => pile < home) - piles.count(pile => pile > home)
   sideways.abs() + piles.count(pile => pile == home)
+}
+
+proof fn counts_pulls_from(
+  forces: Forces,
+  crab: Crab,
+  piles: [Int],
+  side: Int,
+  is_on_side: fn(Int) -> Bool,
+) {
+  require piles == forces.bucket.crabs()
+    .filter(other => forces.is_pulling(other, crab))
+    .map(other => forces.bucket.pile_of(other))
+  require every pile in piles {
+    is_on_side(pile) == ((pile - forces.bucket.pile_of(crab)).sign() == side)
+  }
+
+  claim piles.count(is_on_side) == forces.pulls_from(crab, side)
 }
 
 // How many of the braces on a crab hold.

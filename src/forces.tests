@@ -1,4 +1,4 @@
-import ./helpers { heap, plan }
+import ./helpers { heap, named, plan }
 
 fn loose(piles: Str, orders: Str) -> Text {
   bucket = heap(piles)
@@ -27,6 +27,14 @@ test "two crabs that pull each other cancel, until a third joins in" {
 test "pulls from the side and from above add up" {
   expect loose("A1 | B1 A2 | C1", "A1 pull B1, A2 pull B1") == "B1"
   expect loose("A1 | B1 A2 | C1", "A1 pull B1, A2 pull B1, C1 {each("brace", "pull")} B1") == ""
+}
+
+// Only the top crab of a pile may pull, so no player can arrange two on one side.
+test "two pulls against one leave one" {
+  bucket = heap("A1 A2 | B1 | C1")
+  var orders = Orders()
+  for name in ["A1", "A2", "C1"] { orders.set(named(name), :pull(named("B1"))) }
+  expect Forces(bucket, orders).net_pull(named("B1")) == 1
 }
 
 test "a crab that's pulled loose still pulls" {
