@@ -51,6 +51,15 @@ pub spec fn Bucket.level_of(self, crab: Crab) -> Int {
 
 pub spec fn Bucket.holds(self, crab: Crab) -> Bool { @pile_of(crab) >= 0 }
 
+// How many crabs a pile has, which is none beyond the walls.
+pub spec fn Bucket.size_of(self, pile: Int) -> Int {
+  if 0 <= pile < @piles.size { @piles[pile].size } else { 0 }
+}
+
+pub spec fn Bucket.is_on_top(self, crab: Crab) -> Bool {
+  @level_of(crab) == @size_of(@pile_of(crab))
+}
+
 // A crab that isn't doubled is only where `pile_of` and `level_of` say.
 pub proof fn found_where_it_is(bucket: Bucket) {
   require bucket.has_no_doubles()
@@ -92,7 +101,11 @@ pub fn Bucket.crab_at(self, space: Space) -> Crab? {
   if 1 <= space.level <= pile.size { pile[space.level - 1] } else { none }
 }
 
-pub fn Bucket.has(self, crab: Crab) -> Bool { @piles.any(pile => pile.has(crab)) }
+pub fn Bucket.has(self, crab: Crab) -> Bool {
+  claim result == @holds(crab)
+
+  @piles.any(pile => pile.has(crab))
+}
 
 pub fn Bucket.space_of(self, crab: Crab) -> Space {
   claim @crab_at(result) == crab
@@ -106,10 +119,18 @@ pub fn Bucket.space_of(self, crab: Crab) -> Space {
 }
 
 // All the crabs, pile by pile from the left, and from the floor up.
-pub fn Bucket.crabs(self) -> List<Crab> { @piles.flat_map(pile => pile) }
+pub fn Bucket.crabs(self) -> List<Crab> {
+  claim every crab: Crab { result.count_of(crab) == @copies(crab) }
+  claim every crab: Crab { result.has(crab) == @holds(crab) }
+
+  @piles.flat_map(pile => pile)
+}
 
 // The crab that's standing on this one.
 pub fn Bucket.rider(self, crab: Crab) -> Crab? {
+  claim (result is none) == @is_on_top(crab)
+  claim if result is some(rider) { rider == @piles[@pile_of(crab)][@level_of(crab)] }
+
   space = @space_of(crab)
   @crab_at(Space { ..space, level: space.level + 1 })
 }

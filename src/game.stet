@@ -1,7 +1,7 @@
 // One game: its turns, their two phases, the secret orders and the scores.
 import ./bucket { Bucket, rim }
 import ./crab { Crab, Seat, max_players, min_players }
-import ./orders { Order, Orders, objection }
+import ./orders { Order, Orders, is_allowed, objection }
 import ./refusal { Refusal }
 import ./turn { Outcome, resolve, times_escaped }
 
@@ -25,7 +25,9 @@ pub type Game {
   orders: Orders = Orders(),
 }
   // No crab is ever in two spaces.
-  claim every each: Crab { @bucket.copies(each) <= 1 }
+  claim @bucket.has_no_doubles()
+  // Every order that's waiting is one that the rules allow.
+  claim @orders.suit(@bucket)
 
 // The names are in order of seat.
 pub fn Game.new(names: [Text]) -> Game {
@@ -58,6 +60,24 @@ pub fn Game.submit(edit self, seat: Seat, submission: Submission) {
   claim every other: Seat {
     other == seat or @orders_from(other) == (old self).orders_from(other)
   }
+
+  // Until they seal them, a player's orders are taken just when the rules allow, and kept as given.
+  claim if 0 <= seat < @players.size and submission is :order(crab, order) {
+    is_open = @phase is :ordering and not @players[seat].has_finished
+    is_theirs = crab.owner == seat and @bucket.holds(crab)
+    succeeds == (is_open and is_theirs and is_allowed(@bucket, crab, order))
+  }
+
+  claim every each: Crab {
+    @orders.given_to(each)
+      == if succeeds and submission is :order(crab, order) and crab == each {
+        order
+      } else {
+        (old @orders).given_to(each)
+      }
+  }
+
+  claim if fails { identical(self, old self) }
 
   if @phase is not :ordering { fail Refusal("Orders open once everyone has typed: ready") }
   if @players[seat].has_finished { fail Refusal("Your orders are already sealed.") }

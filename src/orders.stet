@@ -41,8 +41,37 @@ pub fn Orders.only_from(self, seat: Seat) -> Orders {
   own
 }
 
+// The orders that rules.txt allows a crab in the bucket.
+pub spec fn is_allowed(bucket: Bucket, crab: Crab, order: Order) -> Bool {
+  match order {
+    :grip => true
+    :climb(:up) => not bucket.is_on_top(crab) or bucket.level_of(crab) >= 4
+    :climb(:left) => bucket.is_on_top(crab) and bucket.pile_of(crab) > 0
+    :climb(:right) => bucket.is_on_top(crab) and bucket.pile_of(crab) < bucket.piles.size - 1
+    :brace(target) => are_neighbors(bucket, crab, target)
+    :pull(target) => bucket.is_on_top(crab) and are_neighbors(bucket, crab, target)
+  }
+}
+
+spec fn are_neighbors(bucket: Bucket, crab: Crab, other: Crab) -> Bool {
+  bucket.holds(other)
+    and other != crab
+    and -1 <= bucket.pile_of(other) - bucket.pile_of(crab) <= 1
+    and -1 <= bucket.level_of(other) - bucket.level_of(crab) <= 1
+}
+
+// Whether these are orders that could have been accepted.
+pub spec fn Orders.suit(self, bucket: Bucket) -> Bool {
+  every crab: Crab {
+    order = @slots[crab.owner][crab.index]
+    order is :grip or (bucket.holds(crab) and is_allowed(bucket, crab, order))
+  }
+}
+
 // Why an order can't be given, if it can't. This depends only on what everyone can see.
 pub fn objection(bucket: Bucket, crab: Crab, order: Order) -> Refusal? {
+  claim (result is none) == (bucket.holds(crab) and is_allowed(bucket, crab, order))
+
   if not bucket.has(crab) { return Refusal("{crab} isn't in the bucket.") }
   if order is :pull(_) | :climb(:left) | :climb(:right) and bucket.rider(crab) is some(rider) {
     return Refusal("{crab} is pinned under {rider}, so it can only grip, brace or climb up.")
