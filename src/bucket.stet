@@ -60,13 +60,17 @@ pub spec fn Bucket.is_on_top(self, crab: Crab) -> Bool {
   @level_of(crab) == @size_of(@pile_of(crab))
 }
 
+pub spec fn Bucket.is_carrying(self, crab: Crab, rider: Crab) -> Bool {
+  @holds(crab) and @pile_of(rider) == @pile_of(crab) and @level_of(rider) == @level_of(crab) + 1
+}
+
 // A crab that isn't doubled is only where `pile_of` and `level_of` say.
 pub proof fn found_where_it_is(bucket: Bucket) {
-  require bucket.has_no_doubles()
-
-  claim every pile, crabs in bucket.piles {
-    every below, crab in crabs {
-      bucket.pile_of(crab) == pile and bucket.level_of(crab) == below + 1
+  claim if bucket.has_no_doubles() {
+    every pile, crabs in bucket.piles {
+      every below, crab in crabs {
+        bucket.pile_of(crab) == pile and bucket.level_of(crab) == below + 1
+      }
     }
   }
 }
@@ -129,8 +133,12 @@ pub fn Bucket.crabs(self) -> List<Crab> {
 // The crab that's standing on this one.
 pub fn Bucket.rider(self, crab: Crab) -> Crab? {
   claim (result is none) == @is_on_top(crab)
-  claim if result is some(rider) { rider == @piles[@pile_of(crab)][@level_of(crab)] }
+  claim @holds(crab)
+  claim if @has_no_doubles() {
+    every other: Crab { (result == other) == @is_carrying(crab, other) }
+  }
 
+  proof found_where_it_is(self)
   space = @space_of(crab)
   @crab_at(Space { ..space, level: space.level + 1 })
 }
@@ -151,8 +159,25 @@ pub fn Bucket.remove(edit self, crab: Crab) {
     @copies(other) + [crab].count_of(other) == (old self).copies(other)
   }
 
+  proved require @has_no_doubles()
+  claim @piles.size == old @piles.size and not @holds(crab)
+  claim every pile in 0..@piles.size {
+    @size_of(pile) == (old self).size_of(pile) - Int(pile == (old self).pile_of(crab))
+  }
+
+  claim every other: Crab {
+    was = old self
+    is_above = was.pile_of(other) == was.pile_of(crab) and was.level_of(other) > was.level_of(crab)
+    if other != crab {
+      @pile_of(other) == was.pile_of(other)
+        and @level_of(other) == was.level_of(other) - Int(is_above)
+    }
+  }
+
   Space { pile, level } = @space_of(crab)
+  proof found_where_it_is(self)
   _ = @piles[pile].remove(level - 1)
+  proof found_where_it_is(self)
 }
 
 pub fn Bucket.put_on(edit self, pile: Int, crab: Crab) {
@@ -160,12 +185,39 @@ pub fn Bucket.put_on(edit self, pile: Int, crab: Crab) {
     @copies(other) == (old self).copies(other) + [crab].count_of(other)
   }
 
+  claim @piles.size == old @piles.size
+  claim every each in 0..@piles.size {
+    @size_of(each) == (old self).size_of(each) + Int(each == pile)
+  }
+
+  claim if @has_no_doubles() {
+    @pile_of(crab) == pile and @is_on_top(crab) and every other: Crab {
+      if other != crab {
+        @pile_of(other) == (old self).pile_of(other)
+          and @level_of(other) == (old self).level_of(other)
+      }
+    }
+  }
+
   @piles[pile].push(crab)
+  proof found_where_it_is(self)
 }
 
 pub fn Bucket.swap_with_rider(edit self, crab: Crab) {
   claim every other: Crab { @copies(other) == (old self).copies(other) }
 
+  proved require @has_no_doubles()
+  claim @piles.size == old @piles.size
+  claim every pile in 0..@piles.size { @size_of(pile) == (old self).size_of(pile) }
+  claim every other: Crab {
+    was = old self
+    @pile_of(other) == was.pile_of(other)
+      and @level_of(other)
+        == was.level_of(other) + Int(other == crab) - Int(was.is_carrying(crab, other))
+  }
+
   Space { pile, level } = @space_of(crab)
+  proof found_where_it_is(self)
   @piles[pile].swap(level - 1, level)
+  proof found_where_it_is(self)
 }

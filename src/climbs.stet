@@ -13,6 +13,66 @@ pub type Verdict =
   | held_down(rider: Crab)
   | no_foothold(rider: Crab)  // Its rider was climbing too, or was pulled loose.
 
+// The pile that a crab was told to get on top of, if it's free to and can rise that far.
+spec fn goal(forces: Forces, crab: Crab) -> Int? {
+  :climb(direction) = forces.orders.given_to(crab) else return none
+  bucket = forces.bucket
+  pile = bucket.pile_of(crab) + match direction {
+    :left => -1
+    :up => 0
+    :right => 1
+  }
+
+  can_reach = bucket.size_of(pile) - bucket.level_of(crab) <= forces.helpers(crab)
+  is_free = bucket.holds(crab) and bucket.is_on_top(crab) and not forces.loose.has(crab)
+  if is_free and can_reach { pile } else { none }
+}
+
+// The pile that a crab gets on top of. It needs more braces than any other that wants the same
+// space or meets it head on.
+pub spec fn pile_climbed(forces: Forces, crab: Crab) -> Int? {
+  opaque
+
+  claim if result is some(pile) {
+    forces.orders.given_to(crab) is :climb(direction)
+      and pile == forces.bucket.pile_of(crab) + direction.step
+      and forces.bucket.holds(crab)
+      and forces.bucket.is_on_top(crab)
+      and not forces.loose.has(crab)
+  }
+
+  pile = try goal(forces, crab)
+  is_strongest = every other: Crab {
+    is_head_on =
+      forces.bucket.pile_of(other) == pile and goal(forces, other) == forces.bucket.pile_of(crab)
+    if other != crab and (goal(forces, other) == pile or is_head_on) {
+      forces.helpers(crab) > forces.helpers(other)
+    }
+  }
+
+  if is_strongest { pile } else { none }
+}
+
+pub proof fn one_climber_to_a_pile(forces: Forces) {
+  claim every one: Crab {
+    every two: Crab {
+      if pile_climbed(forces, one) is some(pile) and pile_climbed(forces, two) == pile {
+        one == two
+      }
+    }
+  }
+}
+
+// Whether a crab trades places with another that's on its back.
+pub spec fn gets_over(forces: Forces, crab: Crab, rider: Crab) -> Bool {
+  forces.orders.given_to(crab) is :climb(_)
+    and forces.bucket.is_carrying(crab, rider)
+    and forces.orders.given_to(rider) is not :climb(_)
+    and not forces.loose.has(crab)
+    and not forces.loose.has(rider)
+    and forces.helpers(crab) >= forces.helpers(rider) + Int(forces.orders.given_to(rider) is :grip)
+}
+
 // Returns none if the crab wasn't told to climb.
 pub fn judge(forces: Forces, crab: Crab) -> Verdict? {
   // A climb succeeds only if it's stronger than all that opposes it, so a tie moves nobody.
@@ -20,6 +80,14 @@ pub fn judge(forces: Forces, crab: Crab) -> Verdict? {
   claim if result is some(:mounts(_)) {
     every other in forces.bucket.crabs() {
       if are_rivals(forces, crab, other) { forces.strength(crab) > forces.strength(other) }
+    }
+  }
+
+  // And every climb that's stronger does succeed.
+  claim pile_climbed(forces, crab) == if result is some(:mounts(pile)) { pile } else { none }
+  claim if forces.bucket.has_no_doubles() {
+    every rider: Crab {
+      (result == :overtakes(rider)) == gets_over(forces, crab, rider)
     }
   }
 
@@ -64,6 +132,8 @@ pub fn rise(bucket: Bucket, crab: Crab, direction: Direction) -> Int {
 
 // The pile that a crab will get on top of unless another climber stops it.
 fn destination(forces: Forces, crab: Crab) -> Int? {
+  claim result == goal(forces, crab)
+
   :climb(direction) = forces.orders.given_to(crab) else return none
   if forces.loose.has(crab) or forces.bucket.rider(crab) is not none { return none }
   if rise(forces.bucket, crab, direction) > forces.strength(crab) { return none }

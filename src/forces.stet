@@ -9,6 +9,7 @@ pub type Forces {
   pub readonly orders: Orders,
   pub readonly loose: List<Crab> = [],
 }
+  claim every crab: Crab { @loose.count_of(crab) <= Int(@bucket.holds(crab)) }
 
 // Pulling a helper away weakens the crab that it braced, which may come loose in its turn. That
 // never makes another crab safer, so it doesn't matter which one is looked at first.
@@ -99,8 +100,17 @@ proof fn counts_pulls_from(
   claim piles.count(is_on_side) == forces.pulls_from(crab, side)
 }
 
+// How many crabs were told to brace this one, and weren't pulled away.
+pub spec fn Forces.helpers(self, crab: Crab) -> Int {
+  @bucket.piles
+    .flat_map(pile => pile)
+    .count(helper => @orders.given_to(helper) == :brace(crab) and not @loose.has(helper))
+}
+
 // How many of the braces on a crab hold.
 pub fn Forces.braces(self, crab: Crab) -> Size {
+  claim result == @helpers(crab)
+
   @bucket.crabs()
     .count(helper => @orders.given_to(helper) == :brace(crab) and not @loose.has(helper))
 }

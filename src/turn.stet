@@ -1,6 +1,6 @@
 // Resolves all of a turn's orders together.
 import ./bucket { Bucket, rim }
-import ./climbs { judge }
+import ./climbs { gets_over, judge, one_climber_to_a_pile, pile_climbed }
 import ./crab { Crab, Seat }
 import ./forces { Forces }
 import ./orders { Orders }
@@ -29,8 +29,15 @@ pub spec fn times_escaped(escapes: [Escape], crab: Crab) -> Int {
   escapes.count(escape => escape.crab == crab)
 }
 
-// Every order has to be one that `objection` allows.
+// The pile that a crab is in once the climbs are made, or -1 if it's in none.
+spec fn pile_after_climbs(forces: Forces, crab: Crab) -> Int {
+  if forces.loose.has(crab) { return -1 }
+  pile_climbed(forces, crab) else forces.bucket.pile_of(crab)
+}
+
 pub fn resolve(before: Bucket, orders: Orders) -> Outcome {
+  proved require before.has_no_doubles() and orders.suit(before)
+
   // No crab vanishes or doubles.
   claim every each: Crab {
     result.bucket.copies(each) + times_escaped(result.escapes, each) == before.copies(each)
@@ -40,33 +47,42 @@ pub fn resolve(before: Bucket, orders: Orders) -> Outcome {
   claim every escape in result.escapes { escape.stood_on.size >= 3 }
 
   forces = Forces(before, orders)
-  var bucket = before
-  var falls = pull_out(edit bucket, forces)
-  make_climbs(edit bucket, forces)
+  var falls =
+    forces.loose.map(crab => Fall { crab, pile: before.space_of(crab).pile, cause: :pulled })
+  prove every each: Crab { times_fallen(falls, each) == forces.loose.count_of(each) }
+  var bucket = after_climbs(forces)
   falls += topple(edit bucket, forces)
   escapes = let_out(edit bucket, forces)
   land(edit bucket, falls)
   Outcome { forces, falls, escapes, bucket }
 }
 
-fn pull_out(edit bucket: Bucket, forces: Forces) -> List<Fall> {
+// The bucket once the loose crabs are out of it and the climbs are made.
+fn after_climbs(forces: Forces) -> Bucket {
+  proved require forces.bucket.has_no_doubles()
+  claim result.piles.size == forces.bucket.piles.size
   claim every each: Crab {
-    bucket.copies(each) + times_fallen(result, each) == (old bucket).copies(each)
+    result.copies(each) + forces.loose.count_of(each) == forces.bucket.copies(each)
   }
 
-  var falls = List<Fall>()
-  for crab in forces.loose {
-    falls.push(Fall { crab, pile: bucket.space_of(crab).pile, cause: :pulled })
-    bucket.remove(crab)
-  }
+  // Each climb that succeeds is made, and no other crab changes pile.
+  claim has_climbs(result, forces, forces.bucket.crabs())
 
-  falls
-}
+  var bucket = without_loose(forces)
+  crabs = forces.bucket.crabs()
+  for at, crab in crabs {
+    invariant bucket.piles.size == forces.bucket.piles.size
+    invariant every each: Crab {
+      bucket.copies(each) + forces.loose.count_of(each) == forces.bucket.copies(each)
+    }
 
-fn make_climbs(edit bucket: Bucket, forces: Forces) {
-  claim every each: Crab { bucket.copies(each) == (old bucket).copies(each) }
+    invariant has_climbs(bucket, forces, crabs[..at])
 
-  for crab in forces.bucket.crabs() {
+    prove crabs.count_of(crab) <= 1
+    prove crabs == crabs[..at] + [crab] + crabs[at + 1..]
+    prove not crabs[..at].has(crab)
+    prove crabs[..at + 1] == crabs[..at] + [crab]
+    proof one_climber_to_a_pile(forces)
     verdict = judge(forces, crab) else continue
     match verdict {
       :mounts(pile) => {
@@ -77,10 +93,68 @@ fn make_climbs(edit bucket: Bucket, forces: Forces) {
       :pulled_loose | :too_high(_) | :blocked(_) | :held_down(_) | :no_foothold(_) => {}
     }
   }
+
+  bucket
+}
+
+// Whether a bucket shows the climbs of the crabs that have `moved`, and no others.
+spec fn has_climbs(bucket: Bucket, forces: Forces, moved: [Crab]) -> Bool {
+  every crab: Crab {
+    pile = if moved.has(crab) or forces.loose.has(crab) {
+      pile_after_climbs(forces, crab)
+    } else {
+      forces.bucket.pile_of(crab)
+    }
+
+    bucket.pile_of(crab) == pile
+      and (if moved.has(crab) and pile_climbed(forces, crab) is not none { bucket.is_on_top(crab) })
+      and every rider: Crab {
+        if gets_over(forces, crab, rider) {
+          if moved.has(crab) {
+            bucket.is_carrying(rider, crab)
+          } else {
+            bucket.is_carrying(crab, rider)
+          }
+        }
+      }
+  }
+}
+
+fn without_loose(forces: Forces) -> Bucket {
+  proved require forces.bucket.has_no_doubles()
+  claim result.piles.size == forces.bucket.piles.size
+  claim every each: Crab {
+    result.copies(each) + forces.loose.count_of(each) == forces.bucket.copies(each)
+  }
+
+  claim has_climbs(result, forces, [])
+
+  var bucket = forces.bucket
+  for at, crab in forces.loose {
+    invariant bucket.piles.size == forces.bucket.piles.size
+    invariant every each: Crab {
+      bucket.copies(each) + forces.loose[..at].count_of(each) == forces.bucket.copies(each)
+    }
+
+    invariant every each: Crab {
+      if not forces.loose.has(each) { bucket.pile_of(each) == forces.bucket.pile_of(each) }
+    }
+
+    invariant every each: Crab {
+      every rider: Crab {
+        if gets_over(forces, each, rider) { bucket.is_carrying(each, rider) }
+      }
+    }
+
+    bucket.remove(crab)
+  }
+
+  bucket
 }
 
 // The part of a tower that falls has no crab beside it, so its fall can't weaken another pile.
 fn topple(edit bucket: Bucket, forces: Forces) -> List<Fall> {
+  proved require bucket.has_no_doubles()
   claim every each: Crab {
     bucket.copies(each) + times_fallen(result, each) == (old bucket).copies(each)
   }
