@@ -146,6 +146,12 @@ pub fn Bucket.rider(self, crab: Crab) -> Crab? {
 // Whether a crab needs a brace: it carries another, and has no floor, rim or crab at its side to
 // hold on to.
 pub fn Bucket.is_wobbly(self, crab: Crab) -> Bool {
+  claim result
+    == (2 <= @level_of(crab) <= 3
+      and not @is_on_top(crab)
+      and @size_of(@pile_of(crab) - 1) < @level_of(crab)
+      and @size_of(@pile_of(crab) + 1) < @level_of(crab))
+
   Space { pile, level } = @space_of(crab)
   1 < level < rim
     and level < @height(pile)
@@ -178,6 +184,15 @@ pub fn Bucket.remove(edit self, crab: Crab) {
   proof found_where_it_is(self)
   _ = @piles[pile].remove(level - 1)
   proof found_where_it_is(self)
+}
+
+// Takes off and returns the crabs of a pile that are above this height.
+pub fn Bucket.cut(edit self, pile: Int, height: Int) -> List<Crab> {
+  claim every other: Crab {
+    @copies(other) + result.count_of(other) == (old self).copies(other)
+  }
+
+  @piles[pile].split_off(height)
 }
 
 pub fn Bucket.put_on(edit self, pile: Int, crab: Crab) {

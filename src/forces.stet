@@ -107,9 +107,17 @@ pub spec fn Forces.helpers(self, crab: Crab) -> Int {
     .count(helper => @orders.given_to(helper) == :brace(crab) and not @loose.has(helper))
 }
 
+// Whether every crab that was told to brace this one has been pulled away.
+pub spec fn Forces.is_abandoned(self, crab: Crab) -> Bool {
+  every helper: Crab {
+    if @bucket.holds(helper) and @orders.given_to(helper) == :brace(crab) { @loose.has(helper) }
+  }
+}
+
 // How many of the braces on a crab hold.
 pub fn Forces.braces(self, crab: Crab) -> Size {
   claim result == @helpers(crab)
+  claim (result == 0) == @is_abandoned(crab)
 
   @bucket.crabs()
     .count(helper => @orders.given_to(helper) == :brace(crab) and not @loose.has(helper))

@@ -1,5 +1,5 @@
 // Resolves all of a turn's orders together.
-import ./bucket { Bucket, rim }
+import ./bucket { Bucket, found_where_it_is, rim }
 import ./climbs { gets_over, judge, one_climber_to_a_pile, pile_climbed }
 import ./crab { Crab, Seat }
 import ./forces { Forces }
@@ -43,6 +43,15 @@ pub fn resolve(before: Bucket, orders: Orders) -> Outcome {
     result.bucket.copies(each) + times_escaped(result.escapes, each) == before.copies(each)
   }
 
+  // The crabs that fall are those pulled loose, and those at or above one that buckles.
+  claim result.forces.bucket == before and result.forces.orders == orders
+  claim every crab: Crab {
+    climbed = after_climbs(result.forces)
+    has_toppled =
+      climbed.level_of(crab) > standing_height(climbed, result.forces, climbed.pile_of(crab))
+    times_fallen(result.falls, crab) == Int(result.forces.loose.has(crab) or has_toppled)
+  }
+
   // Nobody escapes without standing on someone.
   claim every escape in result.escapes { escape.stood_on.size >= 3 }
 
@@ -51,7 +60,15 @@ pub fn resolve(before: Bucket, orders: Orders) -> Outcome {
     forces.loose.map(crab => Fall { crab, pile: before.space_of(crab).pile, cause: :pulled })
   prove every each: Crab { times_fallen(falls, each) == forces.loose.count_of(each) }
   var bucket = after_climbs(forces)
+  spec climbed = bucket
   falls += topple(edit bucket, forces)
+  proof found_where_it_is(climbed)
+  proof found_where_it_is(bucket)
+  prove every each: Crab {
+    bucket.holds(each)
+      == (1 <= climbed.level_of(each) <= standing_height(climbed, forces, climbed.pile_of(each)))
+  }
+
   escapes = let_out(edit bucket, forces)
   land(edit bucket, falls)
   Outcome { forces, falls, escapes, bucket }
@@ -152,6 +169,24 @@ fn without_loose(forces: Forces) -> Bucket {
   bucket
 }
 
+// Whether a space has a crab that carries another, with nobody level with it in the next piles, and
+// all that were told to brace it have been pulled away.
+spec fn buckles(bucket: Bucket, forces: Forces, pile: Int, level: Int) -> Bool {
+  2 <= level <= 3
+    and level < bucket.size_of(pile)
+    and bucket.size_of(pile - 1) < level
+    and bucket.size_of(pile + 1) < level
+    and forces.is_abandoned(bucket.piles[pile][level - 1])
+}
+
+// How many of a pile's crabs are under the lowest one that buckles.
+spec fn standing_height(bucket: Bucket, forces: Forces, pile: Int) -> Int {
+  claim 0 <= result <= bucket.size_of(pile)
+
+  if buckles(bucket, forces, pile, 2) { return 1 }
+  if buckles(bucket, forces, pile, 3) { 2 } else { bucket.size_of(pile) }
+}
+
 // The part of a tower that falls has no crab beside it, so its fall can't weaken another pile.
 fn topple(edit bucket: Bucket, forces: Forces) -> List<Fall> {
   proved require bucket.has_no_doubles()
@@ -159,15 +194,37 @@ fn topple(edit bucket: Bucket, forces: Forces) -> List<Fall> {
     bucket.copies(each) + times_fallen(result, each) == (old bucket).copies(each)
   }
 
+  claim bucket.piles.size == old bucket.piles.size
+  claim every pile, crabs in old bucket.piles {
+    bucket.piles[pile] == crabs[..standing_height(old bucket, forces, pile)]
+  }
+
   var falls = List<Fall>()
   for pile in 0..bucket.width() {
+    invariant bucket.piles.size == old bucket.piles.size
+    invariant every each, crabs in old bucket.piles {
+      bucket.piles[each]
+        == if each < pile { crabs[..standing_height(old bucket, forces, each)] } else { crabs }
+    }
+
+    invariant every each: Crab {
+      bucket.copies(each) + times_fallen(falls, each) == (old bucket).copies(each)
+    }
+
     crabs = bucket.piles[pile]
+    proof found_where_it_is(bucket)
+    prove every below in 0..crabs.size {
+      buckles(bucket, forces, pile, below + 1) == buckles(old bucket, forces, pile, below + 1)
+    }
+
     weakest =
       crabs.find_where(crab => bucket.is_wobbly(crab) and forces.braces(crab) == 0) else continue
-    for crab in crabs[weakest..] {
-      falls.push(Fall { crab, pile, cause: :buckled(crabs[weakest]) })
-      bucket.remove(crab)
-    }
+    prove weakest == standing_height(old bucket, forces, pile)
+    cause = Cause.buckled(crabs[weakest])
+    toppled = bucket.cut(pile, weakest)
+    new_falls = toppled.map(crab => Fall { crab, pile, cause })
+    prove every each: Crab { times_fallen(new_falls, each) == toppled.count_of(each) }
+    falls += new_falls
   }
 
   falls
