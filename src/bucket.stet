@@ -19,8 +19,19 @@ pub data Bucket { piles: List<List<Crab>> }
 // How many spaces a crab is in.
 pub spec fn Bucket.copies(self, crab: Crab) -> Int { @piles.sum(pile => pile.count_of(crab)) }
 
+pub spec fn Bucket.crab_count(self) -> Int { @piles.sum(pile => pile.size) }
+
 pub spec fn Bucket.has_no_doubles(self) -> Bool {
   every crab: Crab { @copies(crab) <= 1 }
+}
+
+// What holds of a game's bucket between turns: no crab is in two spaces or above the rim, and
+// the crabs would fit three deep with a pile to spare.
+pub spec fn Bucket.is_sound(self) -> Bool {
+  @has_no_doubles()
+    and 4 <= @piles.size <= 8
+    and (every pile in @piles { pile.size <= 4 })
+    and @crab_count() <= 3 * (@piles.size - 1)
 }
 
 // The pile that a crab is in, or -1 if it isn't in the bucket.
@@ -50,6 +61,26 @@ pub spec fn Bucket.level_of(self, crab: Crab) -> Int {
 }
 
 pub spec fn Bucket.holds(self, crab: Crab) -> Bool { @pile_of(crab) >= 0 }
+
+pub spec fn Bucket.crab_list(self) -> [Crab] {
+  claim every crab: Crab { result.count_of(crab) == @copies(crab) }
+  claim every crab: Crab { result.has(crab) == @holds(crab) }
+  claim result.size == @crab_count()
+
+  proof joining_keeps_counts(@piles)
+
+  @piles.flat_map(pile => pile)
+}
+
+proof fn joining_keeps_counts(piles: [List<Crab>]) {
+  decreases piles.size
+  claim piles.flat_map(pile => pile).size == piles.sum(pile => pile.size)
+  claim every crab: Crab {
+    piles.flat_map(pile => pile).count_of(crab) == piles.sum(pile => pile.count_of(crab))
+  }
+
+  if piles.size > 0 { joining_keeps_counts(piles[..piles.size - 1]) }
+}
 
 // How many crabs a pile has, which is none beyond the walls.
 pub spec fn Bucket.size_of(self, pile: Int) -> Int {
@@ -86,6 +117,8 @@ pub fn Bucket.new(players: PlayerCount) -> Bucket {
   claim every each: Crab {
     result.copies(each) == if each.owner < players { 1 } else { 0 }
   }
+
+  claim result.is_sound() and result.piles.size == players + 1
 
   var piles = List.filled_by(players, pile => {
     List.filled_by(crabs_per_player, index => Crab { owner: (pile + index) % players, index })
@@ -124,8 +157,7 @@ pub fn Bucket.space_of(self, crab: Crab) -> Space {
 
 // All the crabs, pile by pile from the left, and from the floor up.
 pub fn Bucket.crabs(self) -> List<Crab> {
-  claim every crab: Crab { result.count_of(crab) == @copies(crab) }
-  claim every crab: Crab { result.has(crab) == @holds(crab) }
+  claim result == @crab_list()
 
   @piles.flat_map(pile => pile)
 }

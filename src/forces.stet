@@ -42,7 +42,7 @@ pub fn Forces.is_tug_of_war(self, crab: Crab, other: Crab) -> Bool {
 }
 
 pub fn Forces.pullers(self, crab: Crab) -> List<Crab> {
-  claim result == @bucket.crabs().filter(other => @is_pulling(other, crab))
+  claim result == @bucket.crab_list().filter(other => @is_pulling(other, crab))
 
   // A pull that's returned doesn't count.
   claim if @orders.given_to(crab) is :pull(target) { not result.has(target) }
@@ -59,7 +59,7 @@ spec fn Forces.is_pulling(self, puller: Crab, crab: Crab) -> Bool {
 
 // How many pulls on a crab come from its left (-1), its own pile (0) or its right (1).
 pub spec fn Forces.pulls_from(self, crab: Crab, side: Int) -> Int {
-  @bucket.crabs()
+  @bucket.crab_list()
     .filter(other => @is_pulling(other, crab))
     .count(other => (@bucket.pile_of(other) - @bucket.pile_of(crab)).sign() == side)
 }
@@ -90,7 +90,7 @@ proof fn counts_pulls_from(
   side: Int,
   is_on_side: fn(Int) -> Bool,
 ) {
-  require piles == forces.bucket.crabs()
+  require piles == forces.bucket.crab_list()
     .filter(other => forces.is_pulling(other, crab))
     .map(other => forces.bucket.pile_of(other))
   require every pile in piles {
@@ -102,8 +102,7 @@ proof fn counts_pulls_from(
 
 // How many crabs were told to brace this one, and weren't pulled away.
 pub spec fn Forces.helpers(self, crab: Crab) -> Int {
-  @bucket.piles
-    .flat_map(pile => pile)
+  @bucket.crab_list()
     .count(helper => @orders.given_to(helper) == :brace(crab) and not @loose.has(helper))
 }
 

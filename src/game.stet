@@ -24,8 +24,8 @@ pub type Game {
   pub readonly phase: Phase = :bargaining,
   orders: Orders = Orders(),
 }
-  // No crab is ever in two spaces.
-  claim @bucket.has_no_doubles()
+  // No crab is ever in two spaces, or above the rim.
+  claim @bucket.is_sound()
   // Every order that's waiting is one that the rules allow.
   claim @orders.suit(@bucket)
 

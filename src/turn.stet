@@ -1,4 +1,6 @@
 // Resolves all of a turn's orders together.
+part proofs/turn
+
 import ./bucket { Bucket, found_where_it_is, rim }
 import ./climbs { gets_over, judge, one_climber_to_a_pile, pile_climbed }
 import ./crab { Crab, Seat }
@@ -36,7 +38,10 @@ spec fn pile_after_climbs(forces: Forces, crab: Crab) -> Int {
 }
 
 pub fn resolve(before: Bucket, orders: Orders) -> Outcome {
-  proved require before.has_no_doubles() and orders.suit(before)
+  proved require before.is_sound() and orders.suit(before)
+
+  // No crab is left above the rim.
+  claim result.bucket.is_sound() and result.bucket.piles.size == before.piles.size
 
   // No crab vanishes or doubles.
   claim every each: Crab {
@@ -69,7 +74,21 @@ pub fn resolve(before: Bucket, orders: Orders) -> Outcome {
       == (1 <= climbed.level_of(each) <= standing_height(climbed, forces, climbed.pile_of(each)))
   }
 
+  prove every each: Crab {
+    climbed.copies(each) + forces.loose.count_of(each) == before.copies(each)
+      and bucket.copies(each) + times_fallen(falls, each) == before.copies(each)
+  }
+
+  prove every each: Crab {
+    times_fallen(falls, each) == Int(
+      forces.loose.has(each)
+        or climbed.level_of(each) > standing_height(climbed, forces, climbed.pile_of(each))
+    )
+  }
+
+  proof piles_grow_by_one(forces, climbed)
   escapes = let_out(edit bucket, forces)
+  proof fewer_crabs(bucket, falls, before)
   land(edit bucket, falls)
   Outcome { forces, falls, escapes, bucket }
 }
@@ -83,7 +102,7 @@ fn after_climbs(forces: Forces) -> Bucket {
   }
 
   // Each climb that succeeds is made, and no other crab changes pile.
-  claim has_climbs(result, forces, forces.bucket.crabs())
+  claim has_climbs(result, forces, forces.bucket.crab_list())
 
   var bucket = without_loose(forces)
   crabs = forces.bucket.crabs()
@@ -230,6 +249,12 @@ fn topple(edit bucket: Bucket, forces: Forces) -> List<Fall> {
   falls
 }
 
+// Whether a pile's top crab is above the rim, or has climbed up from it.
+spec fn is_way_out(crabs: [Crab], forces: Forces) -> Bool {
+  top = crabs.last() else return false
+  crabs.size > 4 or (crabs.size == 4 and pile_climbed(forces, top) == forces.bucket.pile_of(top))
+}
+
 // A crab is out if it climbed onto a full pile, or up from the top of one, and that pile has lost
 // nobody since.
 fn let_out(edit bucket: Bucket, forces: Forces) -> List<Escape> {
@@ -238,9 +263,18 @@ fn let_out(edit bucket: Bucket, forces: Forces) -> List<Escape> {
   }
 
   claim every escape in result { escape.stood_on.size >= 3 }
+  claim bucket.piles.size == old bucket.piles.size
+  claim every pile, crabs in old bucket.piles {
+    bucket.piles[pile] == crabs[..crabs.size - Int(is_way_out(crabs, forces))]
+  }
 
   var escapes = List<Escape>()
   for pile in 0..bucket.width() {
+    invariant bucket.piles.size == old bucket.piles.size
+    invariant every each, crabs in old bucket.piles {
+      bucket.piles[each] == crabs[..crabs.size - Int(each < pile and is_way_out(crabs, forces))]
+    }
+
     crabs = bucket.piles[pile]
     top = crabs.last() else continue
     has_climbed_up =
@@ -255,15 +289,38 @@ fn let_out(edit bucket: Bucket, forces: Forces) -> List<Escape> {
 }
 
 fn land(edit bucket: Bucket, falls: [Fall]) {
+  proved require bucket.crab_count() + falls.size <= 3 * (bucket.piles.size - 1)
+  claim bucket.piles.size == old bucket.piles.size
+  claim bucket.crab_count() == (old bucket).crab_count() + falls.size
+
+  // The fallen land on top, and never as high as the rim.
+  claim every pile, crabs in old bucket.piles {
+    crabs.is_prefix_of(bucket.piles[pile]) and bucket.piles[pile].size <= max(crabs.size, 3)
+  }
+
   claim every each: Crab {
     bucket.copies(each) == (old bucket).copies(each) + times_fallen(falls, each)
   }
 
-  for fall in falls { bucket.put_on(landing_pile(bucket, fall.pile), fall.crab) }
+  for at, fall in falls {
+    invariant bucket.piles.size == old bucket.piles.size
+    invariant bucket.crab_count() == (old bucket).crab_count() + at
+    invariant every pile, crabs in old bucket.piles {
+      crabs.is_prefix_of(bucket.piles[pile]) and bucket.piles[pile].size <= max(crabs.size, 3)
+    }
+
+    proof some_pile_is_low(bucket.piles, fall.pile)
+    bucket.put_on(landing_pile(bucket, fall.pile), fall.crab)
+  }
 }
 
 // The lowest of the other piles. Of equals it's the nearest, and then the one on the left.
 fn landing_pile(bucket: Bucket, origin: Int) -> Int {
+  claim 0 <= result < bucket.piles.size and result != origin
+  claim every pile in 0..bucket.piles.size {
+    pile == origin or bucket.size_of(result) <= bucket.size_of(pile)
+  }
+
   others = List.filled_by(bucket.width(), pile => pile).filter(pile => pile != origin)
   others.min_by(pile => (bucket.height(pile), (pile - origin).abs(), pile))
     else panic("a bucket has several piles")
