@@ -112,6 +112,10 @@ fn answer(edit game: Game, seat: Seat, submission: Submission) -> Refusal? {
 
 pub fn Game.resolve_turn(edit self) -> Outcome {
   require @phase is :ordering
+
+  // The turn is resolved from the orders that were taken, and none is kept for the next.
+  claim result == resolve(old @bucket, old @orders) and @bucket == result.bucket
+  claim every each: Crab { @orders.given_to(each) is :grip }
   claim every each: Crab {
     @bucket.copies(each) + times_escaped(result.escapes, each) == (old @bucket).copies(each)
   }

@@ -37,6 +37,23 @@ spec fn pile_after_climbs(forces: Forces, crab: Crab) -> Int {
   pile_climbed(forces, crab) else forces.bucket.pile_of(crab)
 }
 
+// Whether a crab climbed up from a pile of four or onto one, and that pile has lost nobody.
+spec fn has_earned_escape(forces: Forces, falls: [Fall], crab: Crab) -> Bool {
+  pile = pile_climbed(forces, crab) else return false
+  forces.bucket.size_of(pile) == 4 and every other in forces.bucket.piles[pile] {
+    times_fallen(falls, other) == 0 and (other == crab or pile_climbed(forces, other) is none)
+  }
+}
+
+// Whether an escape credits each other crab of the pile that it left from once, and nobody else.
+spec fn credits_its_pile(escape: Escape, forces: Forces) -> Bool {
+  pile = pile_climbed(forces, escape.crab) else return false
+  every crab: Crab {
+    escape.stood_on.count_of(crab)
+      == Int(forces.bucket.pile_of(crab) == pile and crab != escape.crab)
+  }
+}
+
 pub fn resolve(before: Bucket, orders: Orders) -> Outcome {
   proved require before.is_sound() and orders.suit(before)
 
@@ -57,8 +74,27 @@ pub fn resolve(before: Bucket, orders: Orders) -> Outcome {
     times_fallen(result.falls, crab) == Int(result.forces.loose.has(crab) or has_toppled)
   }
 
-  // Nobody escapes without standing on someone.
+  // A crab escapes just when it has earned it, and the crabs credited are the rest of that pile.
+  claim every crab: Crab {
+    times_escaped(result.escapes, crab) == Int(has_earned_escape(result.forces, result.falls, crab))
+  }
+
+  claim every escape in result.escapes { credits_its_pile(escape, result.forces) }
+
+  // Nobody escapes without standing on someone, or on their own crabs alone.
   claim every escape in result.escapes { escape.stood_on.size >= 3 }
+  claim every escape in result.escapes {
+    any crab in escape.stood_on { crab.owner != escape.crab.owner }
+  }
+
+  // Every other crab ends where the climbs left it.
+  claim every crab: Crab {
+    climbed = after_climbs(result.forces)
+    if times_fallen(result.falls, crab) + times_escaped(result.escapes, crab) == 0 {
+      result.bucket.pile_of(crab) == climbed.pile_of(crab)
+        and result.bucket.level_of(crab) == climbed.level_of(crab)
+    }
+  }
 
   forces = Forces(before, orders)
   var falls =
@@ -67,29 +103,15 @@ pub fn resolve(before: Bucket, orders: Orders) -> Outcome {
   var bucket = after_climbs(forces)
   spec climbed = bucket
   falls += topple(edit bucket, forces)
-  proof found_where_it_is(climbed)
-  proof found_where_it_is(bucket)
-  prove every each: Crab {
-    bucket.holds(each)
-      == (1 <= climbed.level_of(each) <= standing_height(climbed, forces, climbed.pile_of(each)))
-  }
-
-  prove every each: Crab {
-    climbed.copies(each) + forces.loose.count_of(each) == before.copies(each)
-      and bucket.copies(each) + times_fallen(falls, each) == before.copies(each)
-  }
-
-  prove every each: Crab {
-    times_fallen(falls, each) == Int(
-      forces.loose.has(each)
-        or climbed.level_of(each) > standing_height(climbed, forces, climbed.pile_of(each))
-    )
-  }
-
+  spec stages = Stages { forces, climbed, standing: bucket, falls }
+  proof who_falls(stages)
   proof piles_grow_by_one(forces, climbed)
   escapes = let_out(edit bucket, forces)
+  proof who_escapes(stages, bucket, escapes)
+  spec left = bucket
   proof fewer_crabs(bucket, falls, before)
   land(edit bucket, falls)
+  proof who_stays(stages, left, bucket)
   Outcome { forces, falls, escapes, bucket }
 }
 
@@ -255,6 +277,12 @@ spec fn is_way_out(crabs: [Crab], forces: Forces) -> Bool {
   crabs.size > 4 or (crabs.size == 4 and pile_climbed(forces, top) == forces.bucket.pile_of(top))
 }
 
+spec fn is_from_a_pile(escape: Escape, bucket: Bucket, forces: Forces) -> Bool {
+  any crabs in bucket.piles {
+    is_way_out(crabs, forces) and crabs == escape.stood_on + [escape.crab]
+  }
+}
+
 // A crab is out if it climbed onto a full pile, or up from the top of one, and that pile has lost
 // nobody since.
 fn let_out(edit bucket: Bucket, forces: Forces) -> List<Escape> {
@@ -268,8 +296,11 @@ fn let_out(edit bucket: Bucket, forces: Forces) -> List<Escape> {
     bucket.piles[pile] == crabs[..crabs.size - Int(is_way_out(crabs, forces))]
   }
 
+  claim every escape in result { is_from_a_pile(escape, old bucket, forces) }
+
   var escapes = List<Escape>()
   for pile in 0..bucket.width() {
+    invariant every escape in escapes { is_from_a_pile(escape, old bucket, forces) }
     invariant bucket.piles.size == old bucket.piles.size
     invariant every each, crabs in old bucket.piles {
       bucket.piles[each] == crabs[..crabs.size - Int(each < pile and is_way_out(crabs, forces))]
