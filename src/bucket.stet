@@ -130,7 +130,7 @@ pub fn Bucket.new(players: PlayerCount) -> Bucket {
 
 pub fn Bucket.width(self) -> Size { @piles.size }
 
-pub fn Bucket.height(self, pile: Int) -> Size { @piles[pile].size }
+pub inline fn Bucket.height(self, pile: Int) -> Size { @piles[pile].size }
 
 // Returns none for a space that's empty, or outside the bucket.
 pub fn Bucket.crab_at(self, space: Space) -> Crab? {
@@ -145,6 +145,8 @@ pub fn Bucket.has(self, crab: Crab) -> Bool {
 }
 
 pub fn Bucket.space_of(self, crab: Crab) -> Space {
+  proved require @holds(crab)
+  claim never panics
   claim @crab_at(result) == crab
   claim result.pile == @pile_of(crab) and result.level == @level_of(crab)
 
@@ -164,8 +166,8 @@ pub fn Bucket.crabs(self) -> List<Crab> {
 
 // The crab that's standing on this one.
 pub fn Bucket.rider(self, crab: Crab) -> Crab? {
+  proved require @holds(crab)
   claim (result is none) == @is_on_top(crab)
-  claim @holds(crab)
   claim if @has_no_doubles() {
     every other: Crab { (result == other) == @is_carrying(crab, other) }
   }
@@ -178,6 +180,7 @@ pub fn Bucket.rider(self, crab: Crab) -> Crab? {
 // Whether a crab needs a brace: it carries another, and has no floor, rim or crab at its side to
 // hold on to.
 pub fn Bucket.is_wobbly(self, crab: Crab) -> Bool {
+  proved require @holds(crab)
   claim result
     == (2 <= @level_of(crab) <= 3
       and not @is_on_top(crab)
@@ -193,11 +196,11 @@ pub fn Bucket.is_wobbly(self, crab: Crab) -> Bool {
 
 // Takes a crab out of its pile. Those above it drop.
 pub fn Bucket.remove(edit self, crab: Crab) {
+  proved require @has_no_doubles() and @holds(crab)
   claim every other: Crab {
     @copies(other) + [crab].count_of(other) == (old self).copies(other)
   }
 
-  proved require @has_no_doubles()
   claim @piles.size == old @piles.size and not @holds(crab)
   claim every pile in 0..@piles.size {
     @size_of(pile) == (old self).size_of(pile) - Int(pile == (old self).pile_of(crab))
@@ -228,6 +231,8 @@ pub fn Bucket.cut(edit self, pile: Int, height: Int) -> List<Crab> {
 }
 
 pub fn Bucket.put_on(edit self, pile: Int, crab: Crab) {
+  proved require 0 <= pile < @piles.size
+  claim never panics
   claim every other: Crab {
     @copies(other) == (old self).copies(other) + [crab].count_of(other)
   }
@@ -251,9 +256,10 @@ pub fn Bucket.put_on(edit self, pile: Int, crab: Crab) {
 }
 
 pub fn Bucket.swap_with_rider(edit self, crab: Crab) {
+  proved require @has_no_doubles() and @holds(crab) and not @is_on_top(crab)
+  claim never panics
   claim every other: Crab { @copies(other) == (old self).copies(other) }
 
-  proved require @has_no_doubles()
   claim @piles.size == old @piles.size
   claim every pile in 0..@piles.size { @size_of(pile) == (old self).size_of(pile) }
   claim every other: Crab {

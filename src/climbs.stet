@@ -75,6 +75,8 @@ pub spec fn gets_over(forces: Forces, crab: Crab, rider: Crab) -> Bool {
 
 // Returns none if the crab wasn't told to climb.
 pub fn judge(forces: Forces, crab: Crab) -> Verdict? {
+  proved require forces.orders.suit(forces.bucket)
+
   // A climb succeeds only if it's stronger than all that opposes it, so a tie moves nobody.
   claim if result is some(:overtakes(rider)) { forces.strength(crab) > forces.hold(rider) }
   claim if result is some(:mounts(_)) {
@@ -105,6 +107,7 @@ pub fn judge(forces: Forces, crab: Crab) -> Verdict? {
 
 // Two climbers never get the same space, or pass through each other.
 pub proof fn climbers_never_collide(forces: Forces, one: Crab, two: Crab) {
+  require forces.orders.suit(forces.bucket)
   require one != two, forces.bucket.crabs().has(one), forces.bucket.crabs().has(two)
 
   claim if judge(forces, one) is some(:mounts(first))
@@ -126,12 +129,16 @@ fn judge_overtaking(forces: Forces, crab: Crab, rider: Crab) -> Verdict {
 
 // How many levels a crab has to rise to stand on the pile in that direction.
 pub fn rise(bucket: Bucket, crab: Crab, direction: Direction) -> Int {
+  proved require bucket.holds(crab)
+  proved require 0 <= bucket.pile_of(crab) + direction.step < bucket.piles.size
+
   space = bucket.space_of(crab)
   bucket.height(space.pile + direction.step) + 1 - space.level
 }
 
 // The pile that a crab will get on top of unless another climber stops it.
 fn destination(forces: Forces, crab: Crab) -> Int? {
+  proved require forces.orders.suit(forces.bucket)
   claim result == goal(forces, crab)
 
   :climb(direction) = forces.orders.given_to(crab) else return none
@@ -142,6 +149,8 @@ fn destination(forces: Forces, crab: Crab) -> Int? {
 
 // Whether two climbers want the same space, or are each trying to climb on the other.
 fn are_rivals(forces: Forces, crab: Crab, other: Crab) -> Bool {
+  proved require forces.orders.suit(forces.bucket)
+
   mine = destination(forces, crab) else return false
   theirs = destination(forces, other) else return false
   is_head_on =

@@ -7,6 +7,8 @@ import ./turn { Escape, Fall, Outcome, escape_points, support_points }
 
 // One sentence or two for each thing that happened, in the order that the rules apply.
 pub fn story(outcome: Outcome) -> List<Text> {
+  proved require outcome.is_coherent()
+
   forces = outcome.forces
   crabs = forces.bucket.crabs()
   lines = crabs.filter_map(crab => tug_of_war_line(forces, crab))
@@ -24,6 +26,8 @@ pub fn story(outcome: Outcome) -> List<Text> {
 
 // A pair gets one line, from the crab on the left.
 fn tug_of_war_line(forces: Forces, crab: Crab) -> Text? {
+  proved require forces.orders.suit(forces.bucket) and forces.bucket.holds(crab)
+
   :pull(other) = forces.orders.given_to(crab) else return none
   is_on_left = forces.bucket.space_of(crab).pile < forces.bucket.space_of(other).pile
   if not (is_on_left and forces.is_tug_of_war(crab, other)) { return none }
@@ -31,6 +35,8 @@ fn tug_of_war_line(forces: Forces, crab: Crab) -> Text? {
 }
 
 fn pull_line(forces: Forces, crab: Crab) -> Text? {
+  proved require forces.orders.suit(forces.bucket) and forces.bucket.holds(crab)
+
   pullers = forces.pullers(crab)
   if pullers.is_empty() { return none }
 
@@ -54,6 +60,8 @@ fn brace_line(forces: Forces, helper: Crab) -> Text? {
 }
 
 fn climb_line(forces: Forces, crab: Crab, verdict: Verdict) -> Text {
+  proved require forces.orders.suit(forces.bucket) and forces.bucket.holds(crab)
+
   strength = forces.strength(crab)
   match verdict {
     :mounts(pile) if pile == forces.bucket.space_of(crab).pile => "{crab} reaches over the rim."
@@ -80,6 +88,8 @@ fn collapse_line(outcome: Outcome, fall: Fall) -> Text? {
 
 // Explains a crab that kept its footing, but ended lower than it should have.
 fn shortfall_line(outcome: Outcome, crab: Crab) -> Text? {
+  proved require outcome.is_coherent() and outcome.forces.bucket.holds(crab)
+
   if not outcome.bucket.has(crab) or outcome.falls.any(fall => fall.crab == crab) { return none }
   aim = level_before_dropping(outcome.forces, crab)
   if outcome.bucket.space_of(crab).level == aim { return none }
@@ -88,6 +98,8 @@ fn shortfall_line(outcome: Outcome, crab: Crab) -> Text? {
 }
 
 fn level_before_dropping(forces: Forces, crab: Crab) -> Int {
+  proved require forces.orders.suit(forces.bucket) and forces.bucket.holds(crab)
+
   level = forces.bucket.space_of(crab).level
   is_overtaken = forces.bucket.crabs().any(other => judge(forces, other) == :overtakes(crab))
   match judge(forces, crab) {
@@ -103,6 +115,8 @@ fn escape_line(escape: Escape) -> Text {
 }
 
 fn position(bucket: Bucket, crab: Crab) -> Text {
+  proved require bucket.holds(crab)
+
   space = bucket.space_of(crab)
   "on level {space.level} of pile {space.pile + 1}"
 }

@@ -23,6 +23,7 @@ pub fn Forces.new(bucket: Bucket, orders: Orders) -> Forces {
 
   var forces = Forces { bucket, orders }
   loop {
+    decreases bucket.crab_list().count(crab => not forces.loose.has(crab))
     invariant every each in forces.loose { forces.net_pull(each) > forces.hold(each) }
 
     next = bucket.crabs().first_where(crab => forces.is_giving_way(crab)) else return forces
@@ -33,6 +34,8 @@ pub fn Forces.new(bucket: Bucket, orders: Orders) -> Forces {
 }
 
 fn Forces.is_giving_way(self, crab: Crab) -> Bool {
+  proved require @bucket.holds(crab)
+
   not @loose.has(crab) and @net_pull(crab) > @hold(crab)
 }
 
@@ -66,6 +69,7 @@ pub spec fn Forces.pulls_from(self, crab: Crab, side: Int) -> Int {
 
 // What's left of the pulls on a crab once those from opposite sides have canceled.
 pub fn Forces.net_pull(self, crab: Crab) -> Int {
+  proved require @bucket.holds(crab)
   claim result == (@pulls_from(crab, -1) - @pulls_from(crab, 1)).abs() + @pulls_from(crab, 0)
 
   // So however weak its hold, a crab stays put if it's pulled from just its left and its right.

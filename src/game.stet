@@ -26,6 +26,9 @@ pub type Game {
 }
   // No crab is ever in two spaces, or above the rim.
   claim @bucket.is_sound()
+  // The turns and the scores can't overflow, since an escape is worth at most 7.
+  claim 1 <= @turn <= max_turns and @players.size <= max_players
+  claim every player in @players { 0 <= player.score <= 7 * (21 - @bucket.crab_count()) }
   // Every order that's waiting is one that the rules allow.
   claim @orders.suit(@bucket)
 
@@ -112,6 +115,9 @@ fn answer(edit game: Game, seat: Seat, submission: Submission) -> Refusal? {
 
 pub fn Game.resolve_turn(edit self) -> Outcome {
   require @phase is :ordering
+  claim never panics
+  claim terminates
+  claim result.is_coherent()
 
   // The turn is resolved from the orders that were taken, and none is kept for the next.
   claim result == resolve(old @bucket, old @orders) and @bucket == result.bucket

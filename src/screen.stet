@@ -11,9 +11,18 @@ pub fn overview(game: Game, seat: Seat, time_left: Duration) -> Text {
     + prompt(game, seat, time_left)
 }
 
-pub fn results(outcome: Outcome) -> Text { "\n== Results ==\n{story(outcome).join("\n")}" }
+pub fn results(outcome: Outcome) -> Text {
+  proved require outcome.is_coherent()
+  claim never panics
+  claim terminates
+
+  "\n== Results ==\n{story(outcome).join("\n")}"
+}
 
 pub fn preview(game: Game, seat: Seat) -> Text {
+  claim never panics
+  claim terminates
+
   outcome = resolve(game.bucket, game.orders_from(seat))
   "\n== If every other crab grips ==\n{story(outcome).join("\n")}\n{draw(outcome.bucket)}"
 }

@@ -21,8 +21,20 @@ pub data Escape { crab: Crab, stood_on: List<Crab> }
 pub data Outcome { forces: Forces, falls: List<Fall>, escapes: List<Escape>, bucket: Bucket }
 
 pub fn Outcome.points(self, seat: Seat) -> Int {
+  proved require @is_coherent()
+  claim never panics
+  claim 0 <= result <= 7 * @escapes.size
+
+  proof sum_bounds(@escapes, escape => escape.stood_on.count(crab => crab.owner == seat), 0, 4)
   escape_points * @escapes.count(escape => escape.crab.owner == seat)
     + support_points * @escapes.sum(escape => escape.stood_on.count(crab => crab.owner == seat))
+}
+
+// What it takes to score an outcome and to explain it.
+pub spec fn Outcome.is_coherent(self) -> Bool {
+  @forces.orders.suit(@forces.bucket)
+    and (every fall in @falls { @bucket.holds(fall.crab) })
+    and every escape in @escapes { escape.stood_on.size <= 4 }
 }
 
 spec fn times_fallen(falls: [Fall], crab: Crab) -> Int { falls.count(fall => fall.crab == crab) }
@@ -56,11 +68,15 @@ spec fn credits_its_pile(escape: Escape, forces: Forces) -> Bool {
 
 pub fn resolve(before: Bucket, orders: Orders) -> Outcome {
   proved require before.is_sound() and orders.suit(before)
+  claim never panics
+  claim terminates
+  claim result.is_coherent()
 
   // No crab is left above the rim.
   claim result.bucket.is_sound() and result.bucket.piles.size == before.piles.size
 
   // No crab vanishes or doubles.
+  claim result.bucket.crab_count() + result.escapes.size <= before.crab_count()
   claim every each: Crab {
     result.bucket.copies(each) + times_escaped(result.escapes, each) == before.copies(each)
   }
@@ -109,7 +125,7 @@ pub fn resolve(before: Bucket, orders: Orders) -> Outcome {
   escapes = let_out(edit bucket, forces)
   proof who_escapes(stages, bucket, escapes)
   spec left = bucket
-  proof fewer_crabs(bucket, falls, before)
+  proof fewer_crabs(bucket, falls, escapes, before)
   land(edit bucket, falls)
   proof who_stays(stages, left, bucket)
   Outcome { forces, falls, escapes, bucket }
@@ -117,7 +133,9 @@ pub fn resolve(before: Bucket, orders: Orders) -> Outcome {
 
 // The bucket once the loose crabs are out of it and the climbs are made.
 fn after_climbs(forces: Forces) -> Bucket {
-  proved require forces.bucket.has_no_doubles()
+  proved require forces.bucket.is_sound() and forces.orders.suit(forces.bucket)
+  claim never panics
+  claim terminates
   claim result.piles.size == forces.bucket.piles.size
   claim every each: Crab {
     result.copies(each) + forces.loose.count_of(each) == forces.bucket.copies(each)
@@ -141,13 +159,21 @@ fn after_climbs(forces: Forces) -> Bucket {
     prove not crabs[..at].has(crab)
     prove crabs[..at + 1] == crabs[..at] + [crab]
     proof one_climber_to_a_pile(forces)
+    prove forces.bucket.holds(crab)
     verdict = judge(forces, crab) else continue
     match verdict {
       :mounts(pile) => {
+        prove bucket.holds(crab)
+        prove 0 <= pile < bucket.piles.size
         bucket.remove(crab)
         bucket.put_on(pile, crab)
       }
-      :overtakes(_) => bucket.swap_with_rider(crab)
+      :overtakes(_rider) => {
+        prove gets_over(forces, crab, _rider)
+        prove bucket.is_carrying(crab, _rider)
+        prove bucket.level_of(crab) < bucket.size_of(bucket.pile_of(crab))
+        bucket.swap_with_rider(crab)
+      }
       :pulled_loose | :too_high(_) | :blocked(_) | :held_down(_) | :no_foothold(_) => {}
     }
   }
@@ -180,6 +206,7 @@ spec fn has_climbs(bucket: Bucket, forces: Forces, moved: [Crab]) -> Bool {
 
 fn without_loose(forces: Forces) -> Bucket {
   proved require forces.bucket.has_no_doubles()
+  claim never panics
   claim result.piles.size == forces.bucket.piles.size
   claim every each: Crab {
     result.copies(each) + forces.loose.count_of(each) == forces.bucket.copies(each)
@@ -235,6 +262,7 @@ fn topple(edit bucket: Bucket, forces: Forces) -> List<Fall> {
     bucket.copies(each) + times_fallen(result, each) == (old bucket).copies(each)
   }
 
+  claim every fall in result { 0 <= fall.pile < bucket.piles.size }
   claim bucket.piles.size == old bucket.piles.size
   claim every pile, crabs in old bucket.piles {
     bucket.piles[pile] == crabs[..standing_height(old bucket, forces, pile)]
@@ -286,6 +314,7 @@ spec fn is_from_a_pile(escape: Escape, bucket: Bucket, forces: Forces) -> Bool {
 // A crab is out if it climbed onto a full pile, or up from the top of one, and that pile has lost
 // nobody since.
 fn let_out(edit bucket: Bucket, forces: Forces) -> List<Escape> {
+  proved require forces.orders.suit(forces.bucket)
   claim every each: Crab {
     bucket.copies(each) + times_escaped(result, each) == (old bucket).copies(each)
   }
@@ -320,6 +349,7 @@ fn let_out(edit bucket: Bucket, forces: Forces) -> List<Escape> {
 }
 
 fn land(edit bucket: Bucket, falls: [Fall]) {
+  proved require every fall in falls { 0 <= fall.pile < bucket.piles.size }
   proved require bucket.crab_count() + falls.size <= 3 * (bucket.piles.size - 1)
   claim bucket.piles.size == old bucket.piles.size
   claim bucket.crab_count() == (old bucket).crab_count() + falls.size
@@ -347,12 +377,15 @@ fn land(edit bucket: Bucket, falls: [Fall]) {
 
 // The lowest of the other piles. Of equals it's the nearest, and then the one on the left.
 fn landing_pile(bucket: Bucket, origin: Int) -> Int {
+  proved require bucket.piles.size >= 2 and 0 <= origin < bucket.piles.size
+  claim never panics
   claim 0 <= result < bucket.piles.size and result != origin
   claim every pile in 0..bucket.piles.size {
     pile == origin or bucket.size_of(result) <= bucket.size_of(pile)
   }
 
   others = List.filled_by(bucket.width(), pile => pile).filter(pile => pile != origin)
+  prove others.has(if origin == 0 { 1 } else { 0 })
   others.min_by(pile => (bucket.height(pile), (pile - origin).abs(), pile))
     else panic("a bucket has several piles")
 }

@@ -15,25 +15,23 @@ proof fn some_pile_is_low(piles: [List<Crab>], origin: Int) {
   }
 }
 
-proof fn fewer_crabs(bucket: Bucket, falls: [Fall], before: Bucket) {
+proof fn fewer_crabs(bucket: Bucket, falls: [Fall], escapes: [Escape], before: Bucket) {
   require before.has_no_doubles()
   require every crab: Crab {
-    bucket.copies(crab) + times_fallen(falls, crab) <= before.copies(crab)
+    bucket.copies(crab) + times_fallen(falls, crab) + times_escaped(escapes, crab)
+      <= before.copies(crab)
   }
 
-  claim bucket.crab_count() + falls.size <= before.crab_count()
+  claim bucket.crab_count() + falls.size + escapes.size <= before.crab_count()
 
-  crabs = bucket.crab_list() + falls.map(fall => fall.crab)
-  all = before.crab_list()
-  prove every crab: Crab { all.count_of(crab) == before.copies(crab) }
-  prove every crab: Crab { bucket.crab_list().count_of(crab) == bucket.copies(crab) }
-  prove every crab: Crab {
-    falls.map(fall => fall.crab).count_of(crab) == times_fallen(falls, crab)
-  }
-
-  prove every crab: Crab { crabs.count_of(crab) <= all.count_of(crab) }
+  fallen = falls.map(fall => fall.crab)
+  escaped = escapes.map(escape => escape.crab)
+  crabs = bucket.crab_list() + fallen + escaped
+  prove every crab: Crab { fallen.count_of(crab) == times_fallen(falls, crab) }
+  prove every crab: Crab { escaped.count_of(crab) == times_escaped(escapes, crab) }
+  prove every crab: Crab { crabs.count_of(crab) <= before.crab_list().count_of(crab) }
   prove crabs.all_distinct(crab => crab)
-  pigeonhole(crabs, crab => crab, all)
+  pigeonhole(crabs, crab => crab, before.crab_list())
 }
 
 // Only one climber gets onto a pile.
