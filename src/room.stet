@@ -16,8 +16,8 @@ pub data Pace { bargain_time: Duration, order_time: Duration }
 
 type Countdown { deadline: MonotonicTime, needs_warning: Bool }
 
-fn Countdown.new(length: Duration) -> Countdown {
-  Countdown { deadline: Clock.monotonic() + length, needs_warning: length > warning_time }
+fn Countdown.new(now: MonotonicTime, length: Duration) -> Countdown {
+  Countdown { deadline: now + length, needs_warning: length > warning_time }
 }
 
 fn Countdown.is_due(self, now: MonotonicTime) -> Bool {
@@ -63,38 +63,48 @@ pub fn Room.join(edit self, name: Str, key: Str, client: ClientId, edit post: Ma
 }
 
 // Returns the client that had the seat until now, if it's still connected.
-pub fn Room.rejoin(edit self, name: Str, key: Str, client: ClientId, edit post: Mail) -> ClientId? {
+pub fn Room.rejoin(
+  edit self,
+  name: Str,
+  key: Str,
+  client: ClientId,
+  now: MonotonicTime,
+  edit post: Mail,
+) -> ClientId? {
   seat = @find(name) else fail NoSuchSeat {}
   if not sha256.constant_time_eq(@members[seat].key, key) { fail NoSuchSeat {} }
 
   previous = replace(edit @members[seat].presence, :connected(client))
   @announce("{name} is back.", edit post)
-  @members[seat].tell(@view(seat), edit post)
+  @members[seat].tell(@view(seat, now), edit post)
   if previous is :connected(replaced) { replaced } else { none }
 }
 
-pub fn Room.lose_connection(edit self, name: Str, edit post: Mail) {
-  if @play is none { return @leave(name, edit post) }
-  @members[@seat_of(name)].presence = :cut_off(Clock.monotonic() + reconnect_time)
+pub fn Room.lose_connection(edit self, name: Str, now: MonotonicTime, edit post: Mail) {
+  if @play is none { return @leave(name, now, edit post) }
+  @members[@seat_of(name)].presence = :cut_off(now + reconnect_time)
   @announce("{name} was cut off.", edit post)
 }
 
-pub fn Room.leave(edit self, name: Str, edit post: Mail) {
+pub fn Room.leave(edit self, name: Str, now: MonotonicTime, edit post: Mail) {
   seat = @seat_of(name)
   if @play is none { _ = @members.remove(seat) } else { @members[seat].presence = :away }
   @announce("{name} left.", edit post)
-  @advance_if_all_finished(edit post)
+  @advance_if_all_finished(now, edit post)
 }
 
-pub fn Room.act(edit self, name: Str, action: Action, edit post: Mail) {
+pub fn Room.act(edit self, name: Str, action: Action, now: MonotonicTime, edit post: Mail) {
   seat = @seat_of(name)
   match action {
-    :look => @members[seat].tell(@view(seat), edit post)
+    :look => @members[seat].tell(@view(seat, now), edit post)
     :preview => {
       play = @play else fail Refusal("The game hasn't started.")
       @members[seat].tell(screen.preview(play.game, seat), edit post)
     }
-    :ready => @mark_ready(seat, edit post)
+    :ready => {
+      @mark_ready(seat, edit post)
+      @advance_if_all_finished(now, edit post)
+    }
     :say(message) => {
       @check_talk_is_open()
       @announce("[{name}] {message}", edit post)
@@ -105,12 +115,13 @@ pub fn Room.act(edit self, name: Str, action: Action, edit post: Mail) {
       play.game.submit(seat, submission)
       match submission {
         :order(_, _) => @members[seat].tell(screen.own_orders(play.game, seat), edit post)
-        :done => @announce("{name} is done.", edit post)
+        :done => {
+          @announce("{name} is done.", edit post)
+          @advance_if_all_finished(now, edit post)
+        }
       }
     }
   }
-
-  @advance_if_all_finished(edit post)
 }
 
 // Whether `tick` has anything to do.
@@ -122,13 +133,13 @@ pub fn Room.is_due(self, now: MonotonicTime) -> Bool {
 pub fn Room.tick(edit self, now: MonotonicTime, edit post: Mail) {
   // Each departure may end the game, which frees the other empty seats too.
   while @members.find_where(member => member.is_overdue(now)) is some(seat) {
-    @leave(@members[seat].name, edit post)
+    @leave(@members[seat].name, now, edit post)
   }
 
   edit play = @play else return
   if now >= play.countdown.deadline {
     @announce("Time's up.", edit post)
-    @end_phase(edit post)
+    @end_phase(now, edit post)
   } else if play.countdown.is_due(now) {
     play.countdown.needs_warning = false
     @announce("{warning_time.seconds()} seconds left.", edit post)
@@ -169,53 +180,53 @@ fn Room.mark_ready(edit self, seat: Seat, edit post: Mail) {
   @announce("{@members[seat].name} is ready.", edit post)
 }
 
-fn Room.advance_if_all_finished(edit self, edit post: Mail) {
+fn Room.advance_if_all_finished(edit self, now: MonotonicTime, edit post: Mail) {
   if @play is some(play) {
     for seat, member in @members {
       if member.presence is not :away and not play.game.players[seat].has_finished { return }
     }
 
-    @end_phase(edit post)
+    @end_phase(now, edit post)
   } else if @members.size >= min_players and @members.all(member => member.wants_game) {
-    @start_game(edit post)
+    @start_game(now, edit post)
   }
 }
 
 // The seats aren't quite alike, so they're drawn by lot.
-fn Room.start_game(edit self, edit post: Mail) {
+fn Room.start_game(edit self, now: MonotonicTime, edit post: Mail) {
   var rng = random.new(u64(Random.below(Int.max_value())))
   rng.shuffle(edit @members)
   for edit member in @members { member.wants_game = false }
   game = Game(@members.map(member => member.name))
-  @play = Play { game, countdown: Countdown(@pace.bargain_time) }
-  @show_everyone(edit post)
+  @play = Play { game, countdown: Countdown(now, @pace.bargain_time) }
+  @show_everyone(now, edit post)
 }
 
-fn Room.end_phase(edit self, edit post: Mail) {
+fn Room.end_phase(edit self, now: MonotonicTime, edit post: Mail) {
   edit play = @play else panic("only a game has phases")
   if play.game.phase is :bargaining {
     play.game.open_orders()
-    play.countdown = Countdown(@pace.order_time)
+    play.countdown = Countdown(now, @pace.order_time)
   } else {
     outcome = play.game.resolve_turn()
-    play.countdown = Countdown(@pace.bargain_time)
+    play.countdown = Countdown(now, @pace.bargain_time)
     @announce(screen.results(outcome), edit post)
   }
 
-  @show_everyone(edit post)
+  @show_everyone(now, edit post)
   if @play?.game.phase is some(:over(_)) {
     @play = none
     @members.retain(member => member.presence is :connected(_))
   }
 }
 
-fn Room.show_everyone(self, edit post: Mail) {
-  for seat, member in @members { member.tell(@view(seat), edit post) }
+fn Room.show_everyone(self, now: MonotonicTime, edit post: Mail) {
+  for seat, member in @members { member.tell(@view(seat, now), edit post) }
 }
 
-fn Room.view(self, seat: Seat) -> Text {
+fn Room.view(self, seat: Seat, now: MonotonicTime) -> Text {
   play = @play else return @roll_call()
-  screen.overview(play.game, seat, play.countdown.deadline - Clock.monotonic())
+  screen.overview(play.game, seat, play.countdown.deadline - now)
 }
 
 fn Room.roll_call(self) -> Text {

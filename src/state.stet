@@ -57,7 +57,9 @@ pub fn State.connect(edit self, edit tx: Tx) -> ClientId {
 
 pub fn State.disconnect(edit self, edit tx: Tx, client: ClientId) {
   if copy @clients.at(client).membership is some(member) {
-    @change_room(edit tx, member.room, (room, post) => room.lose_connection(member.name, edit post))
+    @change_room(edit tx, member.room, (room, now, post) => {
+      room.lose_connection(member.name, now, edit post)
+    })
   }
 
   @clients.remove(client)
@@ -77,7 +79,9 @@ pub fn State.run(edit self, edit tx: Tx, client: ClientId, command: Command) {
     :quit => @quit(edit tx, client)
     :act(action) => {
       member = membership else fail Refusal("First type: join NAME [ROOM]")
-      @change_room(edit tx, member.room, (room, post) => room.act(member.name, action, edit post))
+      @change_room(edit tx, member.room, (room, now, post) => {
+        room.act(member.name, action, now, edit post)
+      })
     }
   }
 }
@@ -89,15 +93,18 @@ fn State.join(edit self, edit tx: Tx, client: ClientId, member: Membership) {
   }
 
   key = codec.hex(Random.bytes(16))
-  @change_room(edit tx, member.room, (room, post) => room.join(member.name, key, client, edit post))
+  @change_room(edit tx, member.room, (room, _, post) => {
+    room.join(member.name, key, client, edit post)
+  })
+
   @clients.at_to_edit(client).membership = member
   @send(edit tx, client, "If you're cut off in a game: rejoin {member.name} {member.room} {key}")
 }
 
 fn State.rejoin(edit self, edit tx: Tx, client: ClientId, member: Membership, key: Str) {
   if not @rooms.has(member.room) { fail NoSuchSeat {} }
-  previous = @change_room(edit tx, member.room, (room, post) => {
-    room.rejoin(member.name, key, client, edit post)
+  previous = @change_room(edit tx, member.room, (room, now, post) => {
+    room.rejoin(member.name, key, client, now, edit post)
   })
 
   @clients.at_to_edit(client).membership = member
@@ -108,7 +115,7 @@ fn State.rejoin(edit self, edit tx: Tx, client: ClientId, member: Membership, ke
 
 fn State.quit(edit self, edit tx: Tx, client: ClientId) {
   if copy @clients.at(client).membership is some(member) {
-    @change_room(edit tx, member.room, (room, post) => room.leave(member.name, edit post))
+    @change_room(edit tx, member.room, (room, now, post) => room.leave(member.name, now, edit post))
   }
 
   @dismiss(edit tx, client, "Goodbye.")
@@ -121,7 +128,7 @@ pub fn State.due_rooms(self) -> List<Text> {
 
 pub fn State.tick_room(edit self, edit tx: Tx, name: Str) {
   if not @rooms.has(name) { return }  // Its last member may have left since it fell due.
-  @change_room(edit tx, name, (room, post) => room.tick(Clock.monotonic(), edit post))
+  @change_room(edit tx, name, (room, now, post) => room.tick(now, edit post))
 }
 
 pub fn State.abandon_room(edit self, edit tx: Tx, name: Str) {
@@ -137,10 +144,10 @@ fn State.change_room<R: Owned, E>(
   edit self,
   edit tx: Tx,
   name: Str,
-  change: fn(edit Room, edit Mail) -> R fails E,
+  change: fn(edit Room, MonotonicTime, edit Mail) -> R fails E,
 ) -> R {
   var post: Mail = []
-  answer = change(edit @rooms.at_to_edit(name), edit post)
+  answer = change(edit @rooms.at_to_edit(name), Clock.monotonic(), edit post)
   for letter in post { @send(edit tx, letter.client, letter.text) }
   if @rooms.at(name).is_deserted() { @rooms.remove(name) }
   answer

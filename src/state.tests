@@ -1,6 +1,7 @@
 import random
 import sim
 import system
+import ./game { Phase }
 import ./timer
 
 fn empty_state() -> State { State { pace: Pace { bargain_time: 3m, order_time: 2m } } }
@@ -101,4 +102,82 @@ test "however players come and go, nothing is left once they've all gone" (seed:
   _ = tasks.sleep(2m)
   state.tick_room(edit tx, "beach")
   expect state.rooms.is_empty() and state.clients.is_empty()
+}
+
+fn State.type_line(edit self, edit tx: Tx, client: ClientId, line: Str) {
+  @run(edit tx, client, command.parse(line) else panic("it's blank")) catch Refusal { reason } {
+    @send(edit tx, client, "! {reason}")
+  }
+}
+
+// An order for any crab, which may well be refused.
+fn random_order(edit rng: random.Rng) -> Text {
+  crabs = ["a1", "a2", "a3", "b1", "b2", "b3", "c1", "c2", "c3"]
+  target = crabs[rng.below(9)]
+  orders: List<Text> = ["climb left", "climb right", "climb up", "brace {target}", "pull {target}"]
+  "{crabs[rng.below(9)]} {orders[rng.below(5)]}"
+}
+
+// Two servers get the same lines, but for what ann orders and what she tells bob.
+test "nothing sent to a player depends on another's orders or private messages" (seed: u64) {
+  var state = empty_state(), tx = Tx.for_test(), rng = random.new(seed)
+  var clients = ["ann", "bob", "cy"].map(name => state.enter(edit tx, name, "beach"))
+  greeting = state.take_outbox(clients[2]).text
+  rejoin = greeting.cut_text("in a game: ").1 else panic("there's no key")
+  for client in clients { state.type_line(edit tx, client, "ready") }
+
+  var worlds = [state, state]
+  for phase in [Phase.bargaining, :ordering] {
+    // The clock runs past each phase's warning, but not past its end.
+    for _ in 0..110 {
+      for edit world in worlds {
+        if rng.below(2) == 0 { world.type_line(edit tx, clients[0], random_order(edit rng)) }
+        if rng.below(2) == 0 {
+          world.type_line(edit tx, clients[0], "tell bob {rng.below(99)}")
+        }
+      }
+
+      lines: List<Text> = [
+        "look",
+        "preview",
+        "say hi",
+        "tell ann hi",
+        "join cy",
+        random_order(edit rng),
+      ]
+      (who, line) = (rng.below(3), lines[rng.below(lines.size)])
+      is_rejoining = rng.below(10) == 0
+      _ = tasks.sleep(if phase is :bargaining { 1500ms } else { 1s })
+      for edit world in worlds {
+        world.type_line(edit tx, clients[who], line)
+        for name in world.due_rooms() { world.tick_room(edit tx, name) }
+      }
+
+      if is_rejoining {
+        newcomers = List.filled_by(2, i => {
+          worlds[i].disconnect(edit tx, clients[2])
+          worlds[i].connect(edit tx)
+        })
+
+        clients[2] = newcomers[0]
+        for edit world in worlds { world.type_line(edit tx, clients[2], rejoin) }
+      }
+
+      for at, client in clients {
+        is_told = at == 0 or (at == 1 and phase is :bargaining)
+        outboxes = List.filled_by(2, i => worlds[i].take_outbox(client))
+        if not is_told { expect outboxes[0] == outboxes[1] }
+      }
+    }
+
+    if phase is :bargaining {
+      for edit world in worlds {
+        for client in clients { world.type_line(edit tx, client, "ready") }
+      }
+    }
+  }
+
+  // The orders were still open, so there was something to hide.
+  worlds[0].type_line(edit tx, clients[2], "look")
+  expect worlds[0].take_outbox(clients[2]).text.contains("ORDERS (10s)")
 }
