@@ -41,6 +41,13 @@ pub fn Game.new(names: [Text]) -> Game {
 
 pub fn Game.orders_from(self, seat: Seat) -> Orders { @orders.only_from(seat) }
 
+// Whether two games are the same, but for one player's orders.
+pub spec fn Game.is_same_but_for(self, other: Game, seat: Seat) -> Bool {
+  identical(self, Game { ..other, orders: @orders }) and every each: Seat {
+    each == seat or @orders.slots[each] == other.orders.slots[each]
+  }
+}
+
 pub fn Game.finish_bargaining(edit self, seat: Seat) {
   if @phase is not :bargaining {
     fail Refusal("Bargaining is over. Seal your orders with: done")

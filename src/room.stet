@@ -1,9 +1,11 @@
 // A room, where a group gathers and plays one game after another.
+part secrecy
+
 import random
 import sha256
 import ./command { Action }
 import ./crab { Seat, max_players, min_players }
-import ./game { Game }
+import ./game { Game, Player }
 import ./mail { ClientId, Letter, Mail }
 import ./refusal { Refusal }
 import ./screen
@@ -71,6 +73,11 @@ pub fn Room.rejoin(
   now: MonotonicTime,
   edit post: Mail,
 ) -> ClientId? {
+  // Only its key takes a seat, and so shows that seat's orders.
+  claim if succeeds {
+    any member in old @members { member.name == name and member.key == key }
+  }
+
   seat = @find(name) else fail NoSuchSeat {}
   if not sha256.constant_time_eq(@members[seat].key, key) { fail NoSuchSeat {} }
 
@@ -94,6 +101,19 @@ pub fn Room.leave(edit self, name: Str, now: MonotonicTime, edit post: Mail) {
 }
 
 pub fn Room.act(edit self, name: Str, action: Action, now: MonotonicTime, edit post: Mail) {
+  // A private message leaves no trace in the room, and only its sender and receiver hear of it.
+  claim if action is :tell(receiver, _) {
+    identical(self, old self) and every letter in post[(old post).size..] {
+      @is_client_of(name, letter.client) or @is_client_of(receiver, letter.client)
+    }
+  }
+
+  // An order changes only the orders of the player who gives it, and only they hear of it.
+  claim if action is :submit(:order(_, _)) {
+    @is_same_but_for(old self, (old self).seat_of(name))
+      and every letter in post[(old post).size..] { @is_client_of(name, letter.client) }
+  }
+
   seat = @seat_of(name)
   match action {
     :look => @members[seat].tell(@view(seat, now), edit post)
@@ -136,6 +156,10 @@ pub fn Room.tick(edit self, now: MonotonicTime, edit post: Mail) {
     @leave(@members[seat].name, now, edit post)
   }
 
+  @check_deadline(now, edit post)
+}
+
+fn Room.check_deadline(edit self, now: MonotonicTime, edit post: Mail) {
   edit play = @play else return
   if now >= play.countdown.deadline {
     @announce("Time's up.", edit post)
@@ -181,15 +205,27 @@ fn Room.mark_ready(edit self, seat: Seat, edit post: Mail) {
 }
 
 fn Room.advance_if_all_finished(edit self, now: MonotonicTime, edit post: Mail) {
-  if @play is some(play) {
-    for seat, member in @members {
-      if member.presence is not :away and not play.game.players[seat].has_finished { return }
+  claim if (old self).is_taking_orders() and old @play is some(play) {
+    if have_all_finished(old @members, play.game.players) {
+      not @is_taking_orders()
+    } else {
+      identical(self, old self) and post == old post
     }
+  }
 
-    @end_phase(now, edit post)
+  if @play is some(play) {
+    if have_all_finished(@members, play.game.players) { @end_phase(now, edit post) }
   } else if @members.size >= min_players and @members.all(member => member.wants_game) {
     @start_game(now, edit post)
   }
+}
+
+fn have_all_finished(members: [Member], players: [Player]) -> Bool {
+  for seat, member in members {
+    if member.presence is not :away and not players[seat].has_finished { return false }
+  }
+
+  true
 }
 
 // The seats aren't quite alike, so they're drawn by lot.
@@ -203,6 +239,15 @@ fn Room.start_game(edit self, now: MonotonicTime, edit post: Mail) {
 }
 
 fn Room.end_phase(edit self, now: MonotonicTime, edit post: Mail) {
+  // Orders are revealed only once time is up, or everyone who's waited for has sealed theirs.
+  proved require @play is some(current)
+    and (now >= current.countdown.deadline or every seat, member in @members {
+      member.presence is :away
+        or (seat < current.game.players.size and current.game.players[seat].has_finished)
+    })
+
+  claim if (old self).is_taking_orders() { not @is_taking_orders() }
+
   edit play = @play else panic("only a game has phases")
   if play.game.phase is :bargaining {
     play.game.open_orders()
@@ -240,7 +285,15 @@ fn Room.find(self, name: Str) -> Int? { @members.find_where(member => member.nam
 fn Room.seat_of(self, name: Str) -> Seat { @find(name) else panic("only members act in a room") }
 
 fn Room.announce(self, text: Str, edit post: Mail) {
-  for member in @members { member.tell(text, edit post) }
+  claim post == old post + letters_to(@members, text)
+
+  post += letters_to(@members, text)
+}
+
+fn letters_to(members: [Member], text: Str) -> Mail {
+  var post: Mail = []
+  for member in members { member.tell(text, edit post) }
+  post
 }
 
 fn Member.tell(self, text: Str, edit post: Mail) {

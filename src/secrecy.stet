@@ -1,0 +1,112 @@
+// Proves that nothing a room sends depends on another player's orders, until the turn is resolved.
+// Nothing calls this code.
+part of room
+
+// All that can happen to a room. Add a case for each new way to change one. `tick` is made of
+// `leave` and `check_deadline`.
+pub type Event =
+  | join(name: Text, key: Text, client: ClientId)
+  | rejoin(name: Text, key: Text, client: ClientId)
+  | lose_connection(name: Text)
+  | leave(name: Text)
+  | act(name: Text, action: Action)
+  | check_deadline
+
+type Answer = accepted | replaced(ClientId) | refused(Refusal) | no_such_seat
+
+inline fn Room.answer(edit self, event: Event, now: MonotonicTime, edit post: Mail) -> Answer {
+  {
+    match event {
+      :join(name, key, client) => @join(name, key, client, edit post)
+      :rejoin(name, key, client) => if @rejoin(name, key, client, now, edit post)
+          is some(previous) {
+        return :replaced(previous)
+      }
+      :lose_connection(name) => @lose_connection(name, now, edit post)
+      :leave(name) => @leave(name, now, edit post)
+      :act(name, action) => @act(name, action, now, edit post)
+      :check_deadline => @check_deadline(now, edit post)
+    }
+  } catch failure {
+    return match failure {
+      Refusal(refusal) => :refused(refusal)
+      NoSuchSeat(_) => :no_such_seat
+    }
+  }
+
+  :accepted
+}
+
+spec fn Room.is_taking_orders(self) -> Bool { @play is some(play) and play.game.phase is :ordering }
+
+spec fn Room.is_client_of(self, name: Str, client: ClientId) -> Bool {
+  any member in @members {
+    member.name == name and member.presence == :connected(client)
+  }
+}
+
+// Whether two rooms are the same, but for one player's orders.
+spec fn Room.is_same_but_for(self, other: Room, seat: Seat) -> Bool {
+  identical(self, Room { ..other, play: @play }) and match (@play, other.play) {
+    (some(one), some(two)) =>
+      one.countdown == two.countdown and one.game.is_same_but_for(two.game, seat)
+    (none, none) => true
+    else => false
+  }
+}
+
+// Whether two lots of mail are the same, but for the words in those to one player.
+spec fn Room.hides_from_others(self, one: [Letter], two: [Letter], seat: Seat) -> Bool {
+  one.size == two.size and every i, letter in one {
+    letter.client == two[i].client
+      and (letter.text == two[i].text or @members.get(seat)?.presence == :connected(letter.client))
+  }
+}
+
+// Two rooms that differ only in one player's orders give the same answer to any event. Unless it
+// ends the turn in both, they send everyone else the same mail, and still differ in nothing else.
+pub fn orders_stay_secret(
+  edit one: Room,
+  edit two: Room,
+  seat: Seat,
+  event: Event,
+  now: MonotonicTime,
+) -> ProofOnly<Bool> fails nothing {
+  proved require one.is_taking_orders() and one.is_same_but_for(two, seat)
+  claim result
+
+  proof {
+    unfold Room.act
+    unfold Room.check_deadline
+    unfold Room.join
+    unfold Room.leave
+    unfold Room.lose_connection
+    unfold Room.mark_ready
+    unfold Room.rejoin
+    unfold Room.view
+    unfold Room.whisper
+  }
+
+  var first_mail: Mail = [], second_mail: Mail = []
+  first = one.answer(event, now, edit first_mail)
+  second = two.answer(event, now, edit second_mail)
+  spec is_kept = first == second
+    and if one.is_taking_orders() or two.is_taking_orders() {
+      one.is_same_but_for(two, seat) and one.hides_from_others(first_mail, second_mail, seat)
+    }
+
+  // The search is too long unless it takes one kind of event at a time.
+  prove if event is :join(_, _, _) { is_kept }
+  prove if event is :rejoin(_, _, _) { is_kept }
+  prove if event is :lose_connection(_) { is_kept }
+  prove if event is :leave(_) { is_kept }
+  prove if event is :check_deadline { is_kept }
+  prove if event is :act(_, :look) { is_kept }
+  prove if event is :act(_, :preview) { is_kept }
+  prove if event is :act(_, :ready) { is_kept }
+  prove if event is :act(_, :say(_)) { is_kept }
+  prove if event is :act(_, :tell(_, _)) { is_kept }
+  prove if event is :act(_, :submit(:order(_, _))) { is_kept }
+  prove if event is :act(_, :submit(:done)) { is_kept }
+  proof_only(is_kept)
+}
