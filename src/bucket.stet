@@ -272,5 +272,4 @@ pub fn Bucket.swap_with_rider(edit self, crab: Crab) {
   Space { pile, level } = @space_of(crab)
   proof found_where_it_is(self)
   @piles[pile].swap(level - 1, level)
-  proof found_where_it_is(self)
 }

@@ -96,17 +96,20 @@ pub fn orders_stay_secret(
     }
 
   // The search is too long unless it takes one kind of event at a time.
-  prove if event is :join(_, _, _) { is_kept }
-  prove if event is :rejoin(_, _, _) { is_kept }
-  prove if event is :lose_connection(_) { is_kept }
-  prove if event is :leave(_) { is_kept }
-  prove if event is :check_deadline { is_kept }
-  prove if event is :act(_, :look) { is_kept }
-  prove if event is :act(_, :preview) { is_kept }
-  prove if event is :act(_, :ready) { is_kept }
-  prove if event is :act(_, :say(_)) { is_kept }
-  prove if event is :act(_, :tell(_, _)) { is_kept }
-  prove if event is :act(_, :submit(:order(_, _))) { is_kept }
-  prove if event is :act(_, :submit(:done)) { is_kept }
+  proof {
+    prove if event is :join(_, _, _) { is_kept }
+    prove if event is :rejoin(_, _, _) { is_kept }
+    prove if event is :lose_connection(_) { is_kept }
+    prove if event is :leave(_) { is_kept }
+    prove if event is :check_deadline { is_kept }
+    prove if event is :act(_, :look) { is_kept }
+    prove if event is :act(_, :preview) { is_kept }
+    prove if event is :act(_, :ready) { is_kept }
+    prove if event is :act(_, :say(_)) { is_kept }
+    prove if event is :act(_, :tell(_, _)) { is_kept }
+    prove if event is :act(_, :submit(:order(_, _))) { is_kept }
+    prove if event is :act(_, :submit(:done)) { is_kept }
+  }
+
   proof_only(is_kept)
 }

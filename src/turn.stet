@@ -25,7 +25,6 @@ pub fn Outcome.points(self, seat: Seat) -> Int {
   claim never panics
   claim 0 <= result <= 7 * @escapes.size
 
-  proof sum_bounds(@escapes, escape => escape.stood_on.count(crab => crab.owner == seat), 0, 4)
   escape_points * @escapes.count(escape => escape.crab.owner == seat)
     + support_points * @escapes.sum(escape => escape.stood_on.count(crab => crab.owner == seat))
 }
@@ -128,6 +127,16 @@ pub fn resolve(before: Bucket, orders: Orders) -> Outcome {
   proof fewer_crabs(bucket, falls, escapes, before)
   land(edit bucket, falls)
   proof who_stays(stages, left, bucket)
+
+  // These make the proof of `is_coherent` quick.
+  proof {
+    prove every fall in falls {
+      times_fallen(falls, fall.crab) > 0 and bucket.holds(fall.crab)
+    }
+
+    prove every escape in escapes { escape.stood_on.size <= 4 }
+  }
+
   Outcome { forces, falls, escapes, bucket }
 }
 
@@ -216,7 +225,6 @@ fn without_loose(forces: Forces) -> Bucket {
 
   var bucket = forces.bucket
   for at, crab in forces.loose {
-    invariant bucket.piles.size == forces.bucket.piles.size
     invariant every each: Crab {
       bucket.copies(each) + forces.loose[..at].count_of(each) == forces.bucket.copies(each)
     }
@@ -329,12 +337,6 @@ fn let_out(edit bucket: Bucket, forces: Forces) -> List<Escape> {
 
   var escapes = List<Escape>()
   for pile in 0..bucket.width() {
-    invariant every escape in escapes { is_from_a_pile(escape, old bucket, forces) }
-    invariant bucket.piles.size == old bucket.piles.size
-    invariant every each, crabs in old bucket.piles {
-      bucket.piles[each] == crabs[..crabs.size - Int(each < pile and is_way_out(crabs, forces))]
-    }
-
     crabs = bucket.piles[pile]
     top = crabs.last() else continue
     has_climbed_up =
@@ -364,11 +366,7 @@ fn land(edit bucket: Bucket, falls: [Fall]) {
   }
 
   for at, fall in falls {
-    invariant bucket.piles.size == old bucket.piles.size
     invariant bucket.crab_count() == (old bucket).crab_count() + at
-    invariant every pile, crabs in old bucket.piles {
-      crabs.is_prefix_of(bucket.piles[pile]) and bucket.piles[pile].size <= max(crabs.size, 3)
-    }
 
     proof some_pile_is_low(bucket.piles, fall.pile)
     bucket.put_on(landing_pile(bucket, fall.pile), fall.crab)
@@ -385,7 +383,6 @@ fn landing_pile(bucket: Bucket, origin: Int) -> Int {
   }
 
   others = List.filled_by(bucket.width(), pile => pile).filter(pile => pile != origin)
-  prove others.has(if origin == 0 { 1 } else { 0 })
   others.min_by(pile => (bucket.height(pile), (pile - origin).abs(), pile))
     else panic("a bucket has several piles")
 }

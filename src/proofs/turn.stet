@@ -5,14 +5,6 @@ proof fn some_pile_is_low(piles: [List<Crab>], origin: Int) {
   require piles.sum(pile => pile.size) < 3 * (piles.size - 1)
 
   claim any pile in 0..piles.size { pile != origin and piles[pile].size < 3 }
-
-  if 0 <= origin < piles.size {
-    sum_without(piles, origin, pile => pile.size)
-    others = piles.without(origin)
-    if others.all(pile => pile.size >= 3) { sum_le(others, _ => 3, pile => pile.size) }
-  } else if piles.all(pile => pile.size >= 3) {
-    sum_le(piles, _ => 3, pile => pile.size)
-  }
 }
 
 proof fn fewer_crabs(bucket: Bucket, falls: [Fall], escapes: [Escape], before: Bucket) {
@@ -27,10 +19,7 @@ proof fn fewer_crabs(bucket: Bucket, falls: [Fall], escapes: [Escape], before: B
   fallen = falls.map(fall => fall.crab)
   escaped = escapes.map(escape => escape.crab)
   crabs = bucket.crab_list() + fallen + escaped
-  prove every crab: Crab { fallen.count_of(crab) == times_fallen(falls, crab) }
-  prove every crab: Crab { escaped.count_of(crab) == times_escaped(escapes, crab) }
   prove every crab: Crab { crabs.count_of(crab) <= before.crab_list().count_of(crab) }
-  prove crabs.all_distinct(crab => crab)
   pigeonhole(crabs, crab => crab, before.crab_list())
 }
 
@@ -46,8 +35,6 @@ proof fn piles_grow_by_one(forces: Forces, climbed: Bucket) {
   prove every pile, crabs in climbed.piles { crabs.size <= forces.bucket.piles[pile].size + 1 } by {
     if crabs.size > 0 {
       under = crabs[..crabs.size - 1]
-      prove every crab in under { forces.bucket.piles[pile].has(crab) }
-      prove under.all_distinct(crab => crab)
       pigeonhole(under, crab => crab, forces.bucket.piles[pile])
     }
   }
@@ -118,7 +105,6 @@ proof fn escape_was_earned(stages: Stages, pile: Int, escape: Escape) {
   under = escape.stood_on
   prove crabs == climbed.piles[pile]
   found_where_it_is(climbed)
-  found_where_it_is(standing)
   found_where_it_is(forces.bucket)
   prove every i, crab in under {
     crab == crabs[i] and climbed.pile_of(crab) == pile and climbed.level_of(crab) == i + 1
@@ -129,12 +115,10 @@ proof fn escape_was_earned(stages: Stages, pile: Int, escape: Escape) {
     pile_climbed(forces, crab) is none and was.has(crab) and crab != escape.crab
   }
 
-  prove crabs.all_distinct(crab => crab) and under.all_distinct(crab => crab)
   if crabs.size > 4 {
     pigeonhole(under, crab => crab, was)
     prove not was.has(escape.crab)
   } else {
-    prove was.has(escape.crab)
     pigeonhole(crabs, crab => crab, was)
   }
 
@@ -164,11 +148,11 @@ proof fn earned_escape_is_open(stages: Stages, crab: Crab) {
   found_where_it_is(forces.bucket)
   lower_crabs_keep_their_spaces(standing, climbed)
   prove every other in was { standing.holds(other) and standing.pile_of(other) == pile }
-  prove was.all_distinct(other => other)
   pigeonhole(was, other => other, crabs)
   prove crabs == climbed.piles[pile]
   prove climbed.pile_of(crab) == pile and climbed.is_on_top(crab)
-  prove crabs.last() == crab
+
+  // A climber from another pile is a fifth crab.
   if not was.has(crab) { pigeonhole(was + [crab], other => other, crabs) }
 }
 
