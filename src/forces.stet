@@ -23,12 +23,13 @@ pub fn Forces.new(bucket: Bucket, orders: Orders) -> Forces {
 
   var forces = Forces { bucket, orders }
   loop {
-    decreases bucket.crab_list().count(crab => not forces.loose.has(crab))
+    decreases bucket.crab_count() - forces.loose.size
     invariant every each in forces.loose { forces.net_pull(each) > forces.hold(each) }
 
     next = bucket.crabs().first_where(crab => forces.is_giving_way(crab)) else return forces
     spec earlier = forces
     forces.loose.push(next)
+    proof pigeonhole(forces.loose, crab => crab, bucket.crab_list())
     prove every each: Crab { forces.hold(each) <= earlier.hold(each) }
   }
 }
@@ -128,6 +129,8 @@ pub fn Forces.braces(self, crab: Crab) -> Size {
 
 // How hard a crab is to pull loose, or to climb over from below.
 pub fn Forces.hold(self, crab: Crab) -> Int {
+  claim result == @helpers(crab) + Int(@orders.given_to(crab) is :grip)
+
   @braces(crab) + if @orders.given_to(crab) is :grip { 1 } else { 0 }
 }
 

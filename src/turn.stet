@@ -1,5 +1,5 @@
 // Resolves all of a turn's orders together.
-part proofs/turn
+part turn_terms, proofs/turn
 
 import ./bucket { Bucket, found_where_it_is, rim }
 import ./climbs { gets_over, judge, one_climber_to_a_pile, pile_climbed }
@@ -27,42 +27,6 @@ pub fn Outcome.points(self, seat: Seat) -> Int {
 
   escape_points * @escapes.count(escape => escape.crab.owner == seat)
     + support_points * @escapes.sum(escape => escape.stood_on.count(crab => crab.owner == seat))
-}
-
-// What it takes to score an outcome and to explain it.
-pub spec fn Outcome.is_coherent(self) -> Bool {
-  @forces.orders.suit(@forces.bucket)
-    and (every fall in @falls { @bucket.holds(fall.crab) })
-    and every escape in @escapes { escape.stood_on.size <= 4 }
-}
-
-spec fn times_fallen(falls: [Fall], crab: Crab) -> Int { falls.count(fall => fall.crab == crab) }
-
-pub spec fn times_escaped(escapes: [Escape], crab: Crab) -> Int {
-  escapes.count(escape => escape.crab == crab)
-}
-
-// The pile that a crab is in once the climbs are made, or -1 if it's in none.
-spec fn pile_after_climbs(forces: Forces, crab: Crab) -> Int {
-  if forces.loose.has(crab) { return -1 }
-  pile_climbed(forces, crab) else forces.bucket.pile_of(crab)
-}
-
-// Whether a crab climbed up from a pile of four or onto one, and that pile has lost nobody.
-spec fn has_earned_escape(forces: Forces, falls: [Fall], crab: Crab) -> Bool {
-  pile = pile_climbed(forces, crab) else return false
-  forces.bucket.size_of(pile) == 4 and every other in forces.bucket.piles[pile] {
-    times_fallen(falls, other) == 0 and (other == crab or pile_climbed(forces, other) is none)
-  }
-}
-
-// Whether an escape credits each other crab of the pile that it left from once, and nobody else.
-spec fn credits_its_pile(escape: Escape, forces: Forces) -> Bool {
-  pile = pile_climbed(forces, escape.crab) else return false
-  every crab: Crab {
-    escape.stood_on.count_of(crab)
-      == Int(forces.bucket.pile_of(crab) == pile and crab != escape.crab)
-  }
 }
 
 pub fn resolve(before: Bucket, orders: Orders) -> Outcome {
@@ -163,54 +127,20 @@ fn after_climbs(forces: Forces) -> Bucket {
 
     invariant has_climbs(bucket, forces, crabs[..at])
 
-    prove crabs.count_of(crab) <= 1
-    prove crabs == crabs[..at] + [crab] + crabs[at + 1..]
-    prove not crabs[..at].has(crab)
-    prove crabs[..at + 1] == crabs[..at] + [crab]
+    proof each_moves_once(forces.bucket, at)
     proof one_climber_to_a_pile(forces)
-    prove forces.bucket.holds(crab)
     verdict = judge(forces, crab) else continue
     match verdict {
       :mounts(pile) => {
-        prove bucket.holds(crab)
-        prove 0 <= pile < bucket.piles.size
         bucket.remove(crab)
         bucket.put_on(pile, crab)
       }
-      :overtakes(_rider) => {
-        prove gets_over(forces, crab, _rider)
-        prove bucket.is_carrying(crab, _rider)
-        prove bucket.level_of(crab) < bucket.size_of(bucket.pile_of(crab))
-        bucket.swap_with_rider(crab)
-      }
+      :overtakes(_) => bucket.swap_with_rider(crab)
       :pulled_loose | :too_high(_) | :blocked(_) | :held_down(_) | :no_foothold(_) => {}
     }
   }
 
   bucket
-}
-
-// Whether a bucket shows the climbs of the crabs that have `moved`, and no others.
-spec fn has_climbs(bucket: Bucket, forces: Forces, moved: [Crab]) -> Bool {
-  every crab: Crab {
-    pile = if moved.has(crab) or forces.loose.has(crab) {
-      pile_after_climbs(forces, crab)
-    } else {
-      forces.bucket.pile_of(crab)
-    }
-
-    bucket.pile_of(crab) == pile
-      and (if moved.has(crab) and pile_climbed(forces, crab) is not none { bucket.is_on_top(crab) })
-      and every rider: Crab {
-        if gets_over(forces, crab, rider) {
-          if moved.has(crab) {
-            bucket.is_carrying(rider, crab)
-          } else {
-            bucket.is_carrying(crab, rider)
-          }
-        }
-      }
-  }
 }
 
 fn without_loose(forces: Forces) -> Bucket {
@@ -243,24 +173,6 @@ fn without_loose(forces: Forces) -> Bucket {
   }
 
   bucket
-}
-
-// Whether a space has a crab that carries another, with nobody level with it in the next piles, and
-// all that were told to brace it have been pulled away.
-spec fn buckles(bucket: Bucket, forces: Forces, pile: Int, level: Int) -> Bool {
-  2 <= level <= 3
-    and level < bucket.size_of(pile)
-    and bucket.size_of(pile - 1) < level
-    and bucket.size_of(pile + 1) < level
-    and forces.is_abandoned(bucket.piles[pile][level - 1])
-}
-
-// How many of a pile's crabs are under the lowest one that buckles.
-spec fn standing_height(bucket: Bucket, forces: Forces, pile: Int) -> Int {
-  claim 0 <= result <= bucket.size_of(pile)
-
-  if buckles(bucket, forces, pile, 2) { return 1 }
-  if buckles(bucket, forces, pile, 3) { 2 } else { bucket.size_of(pile) }
 }
 
 // The part of a tower that falls has no crab beside it, so its fall can't weaken another pile.
@@ -305,18 +217,6 @@ fn topple(edit bucket: Bucket, forces: Forces) -> List<Fall> {
   }
 
   falls
-}
-
-// Whether a pile's top crab is above the rim, or has climbed up from it.
-spec fn is_way_out(crabs: [Crab], forces: Forces) -> Bool {
-  top = crabs.last() else return false
-  crabs.size > 4 or (crabs.size == 4 and pile_climbed(forces, top) == forces.bucket.pile_of(top))
-}
-
-spec fn is_from_a_pile(escape: Escape, bucket: Bucket, forces: Forces) -> Bool {
-  any crabs in bucket.piles {
-    is_way_out(crabs, forces) and crabs == escape.stood_on + [escape.crab]
-  }
 }
 
 // A crab is out if it climbed onto a full pile, or up from the top of one, and that pile has lost

@@ -23,6 +23,18 @@ proof fn fewer_crabs(bucket: Bucket, falls: [Fall], escapes: [Escape], before: B
   pigeonhole(crabs, crab => crab, before.crab_list())
 }
 
+proof fn each_moves_once(bucket: Bucket, at: Int) {
+  spec crabs = bucket.crab_list()
+
+  require bucket.has_no_doubles() and 0 <= at < crabs.size
+
+  claim bucket.holds(crabs[at]) and not crabs[..at].has(crabs[at])
+  claim crabs[..at + 1] == crabs[..at] + [crabs[at]]
+
+  prove crabs.count_of(crabs[at]) <= 1
+  prove crabs == crabs[..at] + [crabs[at]] + crabs[at + 1..]
+}
+
 // Only one climber gets onto a pile.
 proof fn piles_grow_by_one(forces: Forces, climbed: Bucket) {
   require forces.bucket.has_no_doubles() and climbed.has_no_doubles()
@@ -37,6 +49,18 @@ proof fn piles_grow_by_one(forces: Forces, climbed: Bucket) {
       under = crabs[..crabs.size - 1]
       pigeonhole(under, crab => crab, forces.bucket.piles[pile])
     }
+  }
+}
+
+// Whether a pile's top crab is above the rim, or has climbed up from it.
+spec fn is_way_out(crabs: [Crab], forces: Forces) -> Bool {
+  top = crabs.last() else return false
+  crabs.size > 4 or (crabs.size == 4 and pile_climbed(forces, top) == forces.bucket.pile_of(top))
+}
+
+spec fn is_from_a_pile(escape: Escape, bucket: Bucket, forces: Forces) -> Bool {
+  any crabs in bucket.piles {
+    is_way_out(crabs, forces) and crabs == escape.stood_on + [escape.crab]
   }
 }
 
