@@ -40,27 +40,57 @@ have joined, a turn for whoever has the A crabs goes like this:
 
 ## What's proved
 
-These hold for every call that returns. That the code never panics, and that a turn's resolution
-always ends, is only tested.
+**A turn,** for three to seven players and any orders that were accepted:
 
-- Each crab in the bucket is on the floor or on another crab. A space holds one crab, and no crab is
-  in two spaces.
+- It's resolved, scored and explained without a panic, and that always comes to an end. So does a
+  `preview`. Running out of memory isn't covered.
+- Each crab in the bucket is on the floor or on another crab, and none is left above the rim. A space
+  holds one crab, and no crab is in two spaces.
 - Everyone starts with three crabs, and after a turn each is still in the bucket or has escaped.
-- A crab is pulled loose just when the pull on it is more than its hold. A pull from the left and
-  one from the right come to nothing, and a pull that's returned doesn't count. A helper that's
-  pulled away adds no brace. The rest of how pull, hold and strength are added up is only tested.
-- A climb is allowed only if it's stronger than what opposes it, and two climbers are never allowed
-  the same space, or through each other. That the stronger one then does move is only tested.
-- An escape credits at least three crabs as stood on. Scores change by 3 for an escape and 1 for
-  each credit, and by nothing else. Finding who escaped, and on whom, is only tested.
+- Pulls from the left and the right cancel one for one, and a pull that's returned doesn't count. A
+  crab is loose just when what's left is more than its hold, which is 1 for a grip and 1 for each
+  helper that isn't loose. That two crabs who hold only by bracing each other both stay, when both
+  coming loose would fit this too, is only tested.
+- A climb is made just when the crab is free, can rise that far and is stronger than all that opposes
+  it. Two climbers never get the same space, or pass through each other. That the other crabs keep
+  their order in a pile is only tested.
+- A crab that's wobbling after the climbs falls, with all above it, just when it has no helper or
+  all its helpers were pulled away. No other crab falls unless it's pulled loose.
+- A crab escapes just when it climbed up from a pile of four, or onto one, and that pile lost nobody.
+  The crabs credited are the rest of that pile, once each. There are at least three, and at least one
+  is another player's.
+- Scores change by 3 for an escape and 1 for each credit, and by nothing else in the turn.
+
+**Orders:**
+
+- Until a player seals them, an order for their own crab is taken just when the rules allow it. The
+  turn is resolved from the last one taken for each crab, and a refused one changes nothing.
 - Whichever of two players submits first, both get the same answers and the game is left the same.
-- Giving an order changes nothing in the game but that player's own orders, and a private message is
-  addressed only to its sender and its receiver. That screens leave out other players' orders, and
-  that mail reaches the right connection, is only tested.
+
+**Secrets,** as far as the mail that a room addresses to its players:
+
+- Giving an order changes only that player's own orders, and only they hear of it.
+- Until the turn is resolved, nothing sent to one player depends on another's orders. That covers
+  `look`, `preview`, refusals, the screen on rejoining, and all that's announced. It's proved for each
+  event that src/secrecy.stet lists. That the timer does nothing else to a room is only tested.
+- A turn is resolved only once its time is up, or everyone who's still waited for is marked as done.
+- A private message is addressed only to its sender and its receiver, and leaves no trace in the room
+  for a later screen to show.
+- Rejoining takes that seat's key.
+
+Apart from the first, these say nothing of a call that panics. Nor do they cover how long a reply
+takes.
 
 ## What's only tested
 
-Towers, landings and that no crab is left above the rim; the explanations and the picture; how games
-end; and rooms, time limits, rejoining and floods. The tests use examples, random games (also played
-in a mirror), and the real server on a simulated network. test/games.py plays forty games at once on
-the built server, and checks the crabs and the scores from what the players are shown.
+- Which pile a fallen crab lands on, the words of the explanations, the picture, and how games end.
+- That a line is read as the order it spells and is run for the player who typed it, and that mail
+  reaches the right connection.
+- Rooms, time limits, rejoining and floods, and that none of them panics. If a room does panic when
+  its time runs out, it's closed and the others carry on.
+
+src/model.tests compares whole turns with a plain model of the rules, in random games and among tall
+piles. src/state.tests runs two servers that differ only in one player's orders and private messages,
+and compares what the others are sent. Other tests use examples, games played in a mirror, and the
+real server on a simulated network. test/games.py plays forty games at once on the built server, and
+checks the crabs and the scores from what the players are shown.
