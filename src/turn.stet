@@ -120,7 +120,6 @@ fn after_climbs(forces: Forces) -> Bucket {
   var bucket = without_loose(forces)
   crabs = forces.bucket.crabs()
   for at, crab in crabs {
-    invariant bucket.piles.size == forces.bucket.piles.size
     invariant every each: Crab {
       bucket.copies(each) + forces.loose.count_of(each) == forces.bucket.copies(each)
     }

@@ -30,9 +30,6 @@ proof fn each_moves_once(bucket: Bucket, at: Int) {
 
   claim bucket.holds(crabs[at]) and not crabs[..at].has(crabs[at])
   claim crabs[..at + 1] == crabs[..at] + [crabs[at]]
-
-  prove crabs.count_of(crabs[at]) <= 1
-  prove crabs == crabs[..at] + [crabs[at]] + crabs[at + 1..]
 }
 
 // Only one climber gets onto a pile.
@@ -141,7 +138,6 @@ proof fn escape_was_earned(stages: Stages, pile: Int, escape: Escape) {
 
   if crabs.size > 4 {
     pigeonhole(under, crab => crab, was)
-    prove not was.has(escape.crab)
   } else {
     pigeonhole(crabs, crab => crab, was)
   }
@@ -173,7 +169,6 @@ proof fn earned_escape_is_open(stages: Stages, crab: Crab) {
   lower_crabs_keep_their_spaces(standing, climbed)
   prove every other in was { standing.holds(other) and standing.pile_of(other) == pile }
   pigeonhole(was, other => other, crabs)
-  prove crabs == climbed.piles[pile]
   prove climbed.pile_of(crab) == pile and climbed.is_on_top(crab)
 
   // A climber from another pile is a fifth crab.
