@@ -78,16 +78,15 @@ have joined, a turn for whoever has the A crabs goes like this:
   for a later screen to show.
 - Rejoining takes that seat's key.
 
-Apart from the first, these say nothing of a call that panics. Nor do they cover how long a reply
-takes.
+The claims on orders and secrets say nothing of a call that panics, or of how long a reply takes.
 
 ## What's only tested
 
 - Which pile a fallen crab lands on, the words of the explanations, the picture, and how games end.
 - That a line is read as the order it spells and is run for the player who typed it, and that mail
   reaches the right connection.
-- Rooms, time limits, rejoining and floods, and that none of them panics. If a room does panic when
-  its time runs out, it's closed and the others carry on.
+- Rooms, screens, time limits, rejoining and floods, and that none of them panics. If a room does
+  panic when its time runs out, it's closed and the others carry on.
 
 src/model.tests compares whole turns with a plain model of the rules, in random games and among tall
 piles. src/state.tests runs two servers that differ only in one player's orders and private messages,
