@@ -200,6 +200,18 @@ test "a flood of messages is slowed, and none is lost" with scenarios {
   })
 }
 
+const long_speech = "say {"x".repeat(996)}\n".repeat(28)
+
+test "a player isn't dropped when six others paste long speeches at once" with scenarios {
+  with_server(() => {
+    _ = send("ann", "join ann")
+    for i in 0..6 { _ = send("p{i}", "join p{i}") }
+    _ = tasks.map_index(6, i => send("p{i}", long_speech))
+    expect receive("ann").count("[p") == 6 * 28
+    expect send("ann", "say hi") == "[ann] hi\n"
+  })
+}
+
 test "silent players can't hold up a game, and orders count even if they aren't sealed"
     with scenarios {
   with_server(() => {
