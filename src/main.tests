@@ -1,4 +1,5 @@
 // These tests run the real main on a simulated network and clock.
+import random
 import tasks
 import server/scenarios { checkpoint, close, send_sigterm, wait, write_bytes }
 
@@ -209,6 +210,50 @@ test "a player isn't dropped when six others paste long speeches at once" with s
     _ = tasks.map_index(6, i => send("p{i}", long_speech))
     expect receive("ann").count("[p") == 6 * 28
     expect send("ann", "say hi") == "[ann] hi\n"
+  })
+}
+
+// A message with no receiver is for the whole room.
+data Message { receiver: Int?, text: Text }
+
+fn Message.line(self) -> Text {
+  if @receiver is some(receiver) { "tell p{receiver} {@text}" } else { "say {@text}" }
+}
+
+// The messages from one player that are on another's screen.
+fn heard_from(sender: Int, screen: Str) -> List<Text> {
+  screen.lines()
+    .filter(line => line.starts_with("[p{sender}"))
+    .map(line => line.cut_text("] ").1 else panic("a message is cut short"))
+}
+
+test "whatever a room's players paste at once, each gets all that's meant for them, in order"
+    with scenarios {
+  size = each(3..=7)
+  var rng = random.new(u64(each(0..3)))
+  speeches = List.filled_by(size, _ => List.filled_by(20 + rng.below(20), number => Message {
+    receiver: if rng.below(4) == 0 { rng.below(size) } else { none },
+    text: "{number}".pad_end(992 - rng.below(200), 'x'),
+  }))
+
+  delays = speeches.map(_ => Duration.from_ms(rng.below(200)))
+
+  with_server(() => {
+    for i in 0..size { _ = send("p{i}", "join p{i}") }
+    screens = tasks.map_index(size, i => {
+      _ = tasks.sleep(delays[i])
+      var screen = send("p{i}", speeches[i].map(message => message.line()).join("\n"))
+      for _ in 0..20 { screen += receive("p{i}") }
+      screen
+    })
+
+    for reader, screen in screens {
+      for sender, speech in speeches {
+        if sender == reader { continue }
+        meant = speech.filter(message => (message.receiver else reader) == reader)
+        expect heard_from(sender, screen) == meant.map(message => message.text)
+      }
+    }
   })
 }
 
