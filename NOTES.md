@@ -25,5 +25,5 @@
 - Anyone who knows a room's name may join it between games. A room closes when nobody is in it or being waited for.
 - Names and rooms are up to 16 ASCII letters and digits, and case is ignored. A message can't have control characters.
 - A line is at most 1,000 bytes. After a burst of 30, a client's lines are read at 10 a second.
-- A client is disconnected after an hour without a line, or once 64 KiB is waiting to be sent to it.
+- A client is disconnected after an hour without a line, or once 280 KB is waiting to be sent to it.
 - A refusal begins with `!` and changes nothing.

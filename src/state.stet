@@ -5,11 +5,11 @@ import shared_state { SharedState, Table, Tx, Visitor }
 import tasks
 import ./command { Command }
 import ./mail { ClientId, Mail }
+import ./pacing { max_outbox_size }
 import ./refusal { Refusal }
 import ./room { NoSuchSeat, Pace, Room }
 
 const max_rooms = 100_000
-const max_outbox_size = 64 << 10  // A client that falls further behind than this is disconnected.
 const output_added = tasks.Notify.new()
 
 const welcome = """

@@ -16,14 +16,14 @@ test "a client that never reads is dropped, and the others carry on" {
   var state = empty_state(), tx = Tx.for_test()
   ann = state.enter(edit tx, "ann", "beach")
   bob = state.enter(edit tx, "bob", "beach")
-  for _ in 0..100 {
+  for _ in 0..400 {
     state.run(edit tx, ann, :act(:say("x".repeat(990))))
     expect not state.take_outbox(ann).is_last
   }
 
   outbox = state.take_outbox(bob)
   expect outbox.is_last and outbox.text.ends_with("x\n! You fell too far behind.\n")
-  expect outbox.text.size < 65 << 10
+  expect outbox.text.size < 281_000
 }
 
 test "a room that's abandoned takes only its own clients with it" {

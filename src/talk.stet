@@ -6,20 +6,17 @@ import tasks
 import server/listener
 import ./command
 import ./mail { ClientId }
+import ./pacing { line_rate, max_line_size, max_outbox_size }
 import ./refusal { Refusal }
 import ./state { Shared, output_signal }
-
-const max_line_size = 1000
-
-// Without this, a player could flood a rival's outbox and get them disconnected.
-const line_rate = rate_limit.BucketLimit { n: 10, per: 1s, burst: 30 }
 
 pub const options: listener.Options = listener.Options {
   idle_timeout: 1h,  // Players may wait a long time for their friends.
   read_timeout: 1m,
   shutdown_timeout: 4s,
   files_per_connection: 0,
-  memory_per_connection: 160 << 10,  // A full outbox, and another that's being sent.
+  // A full outbox, another that's being sent, and the connection itself.
+  memory_per_connection: 2 * max_outbox_size + (32 << 10),
   limits: tasks.Limits { cpu: :per_slice(10s), memory: 8 << 20 },
 }
 
