@@ -325,6 +325,15 @@ test "only the key takes a seat, and it closes the connection that had it" with 
   })
 }
 
+test "a player who keeps rejoining can't flood a rival out of the game" with scenarios {
+  with_server(() => {
+    rejoin = start_game_with_key()
+    for i in 0..20 { _ = write_bytes("ann {i}", "{rejoin}\n{long_speech}", 100ms) }
+    _ = receive("bob")
+    expect send("bob", "look").contains("bob (you)")
+  })
+}
+
 test "the wait for a lost player ends, and a deserted room is closed" with scenarios {
   with_server(() => {
     _ = start_game()
