@@ -14,6 +14,14 @@ fn send(connection: Str, line: Str) -> Text {
   write_bytes(connection, "{line}\n", 1s).bytes().utf8_lossy()
 }
 
+// Like `send`, but it reads on until this text has arrived, or the connection is closed.
+fn send_until(connection: Str, line: Str, text: Str) -> Text {
+  scenarios
+    .write_bytes_until(connection, "{line}\n", 1m, reply => reply.bytes().contains(text))
+    .bytes()
+    .utf8_lossy()
+}
+
 fn receive(connection: Str) -> Text { write_bytes(connection, "", 200ms).bytes().utf8_lossy() }
 
 // Starts a game in the default room, and returns the players' names in order of seat. Each has a
@@ -281,11 +289,17 @@ test "silent players can't hold up a game, and orders count even if they aren't 
   })
 }
 
+// Joins on a connection of the same name, and returns the line that gives the seat back.
+fn join_with_key(name: Str) -> Text {
+  greeting = send_until(name, "join {name}", "in a game: ")
+  (greeting.cut_text("in a game: ").1 else panic("there's no key")).trim()
+}
+
 // Starts a game, and returns the line that gives ann her seat back.
 fn start_game_with_key() -> Text {
-  greeting = send("ann", "join ann")
+  rejoin = join_with_key("ann")
   _ = start_game()
-  (greeting.cut_text("in a game: ").1 else panic("there's no key")).trim()
+  rejoin
 }
 
 test "a player who's cut off is waited for, and comes back to her orders" with scenarios {
@@ -331,6 +345,39 @@ test "a player who keeps rejoining can't flood a rival out of the game" with sce
     for i in 0..20 { _ = write_bytes("ann {i}", "{rejoin}\n{long_speech}", 100ms) }
     _ = receive("bob")
     expect send("bob", "look").contains("bob (you)")
+  })
+}
+
+// Uses one seat from many connections. Between games, it also leaves and joins under new names.
+fn pester(seat: Int, first_rejoin: Str, is_playing: Bool, max_lines: Int) {
+  var rng = random.new(u64(seat)), rejoin: Text = first_rejoin
+  for round in 0..8 {
+    name = "p{seat}r{round}"
+    chatter = "say hi\n".repeat(rng.below(max_lines + 1))
+    _ = tasks.map_index(1 + rng.below(20), i => {
+      send_until("{name} {i}", "{rejoin}\n{chatter}help", "== Commands")
+    })
+
+    if not is_playing and rng.below(2) == 0 {
+      _ = send_until("{name} leaving", "{rejoin}\nquit", "Goodbye.")
+      rejoin = join_with_key(name)
+    }
+  }
+}
+
+test "however its players come and go, a seat gets a burst of 30 lines and then 10 a second"
+    with scenarios {
+  (seats, is_playing, max_lines) = (each(1, 2), each(false, true), each(0, 28))
+  with_server(() => {
+    rejoins = ["ann", "cy"].map(name => join_with_key(name))
+    _ = send("bob", "join bob")
+    if is_playing { _ = all_send("ready") }
+
+    since = checkpoint()
+    _ = tasks.map_index(seats, seat => pester(seat, rejoins[seat], is_playing, max_lines))
+    heard = receive("bob").lines().count(line => not line.ends_with(" left."))
+    allowed = seats * (30 + (checkpoint().at - since.at) / 100)
+    expect allowed / 2 <= heard <= allowed
   })
 }
 
