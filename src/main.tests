@@ -381,6 +381,30 @@ test "however its players come and go, a seat gets a burst of 30 lines and then 
   })
 }
 
+test "a crowd that rejoins at once isn't kept waiting, and those refused change nothing"
+    with scenarios {
+  with_server(() => {
+    rejoin = start_game_with_key()
+    since = checkpoint()
+    replies = tasks.map_index(60, i => send_until("ann {i}", "{rejoin}\nhelp", "== Commands"))
+    expect checkpoint().at - since.at < 1000
+
+    refused = replies.count(reply => reply.contains("! That room is busy. Try again.\n"))
+    expect refused > 0 and receive("bob") == "ann is back.\n".repeat(60 - refused)
+  })
+}
+
+test "a newcomer who gets a flooder's seat is slowed, but loses no line" with scenarios {
+  with_server(() => {
+    _ = send("bob", "join bob")
+    for name in ["ann", "cy"] {
+      _ = send_until(name, "join {name}\n{"say hi\n".repeat(40)}quit", "Goodbye.")
+    }
+
+    expect receive("bob").count("[cy] hi\n") == 40
+  })
+}
+
 test "the wait for a lost player ends, and a deserted room is closed" with scenarios {
   with_server(() => {
     _ = start_game()

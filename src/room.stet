@@ -48,6 +48,8 @@ pub fn Room.new(pace: Pace) -> Room { Room { pace } }
 
 pub fn Room.is_deserted(self) -> Bool { @members.all(member => member.presence is :away) }
 
+pub fn Room.has_member(self, name: Str) -> Bool { @find(name) is not none }
+
 pub fn Room.join(edit self, name: Str, key: Str, client: ClientId, edit post: Mail) {
   if @play is not none {
     fail Refusal("That room is in the middle of a game. Try another.")

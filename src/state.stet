@@ -5,7 +5,7 @@ import shared_state { SharedState, Table, Tx, Visitor }
 import tasks
 import ./command { Command }
 import ./mail { ClientId, Mail }
-import ./pacing { max_outbox_size }
+import ./pacing { Allowances, max_outbox_size }
 import ./refusal { Refusal }
 import ./room { NoSuchSeat, Pace, Room }
 
@@ -26,11 +26,14 @@ pub data Outbox { text: Text = "", is_last: Bool = false }
 data Membership { room: Text, name: Text }
 data Client { outbox: Outbox = Outbox {}, membership: Membership? = none }
 
+// The allowances are kept beside the room, so that no screen can show who's been typing.
+data Hosted { room: Room, allowances: Allowances = Allowances() }
+
 pub shared port Shared = SharedState<State>
 
 pub type State {
   pace: Pace,
-  rooms: Table<Text, Room> = Table(),
+  rooms: Table<Text, Hosted> = Table(),
   clients: Table<ClientId, Client> = Table(),
   connection_count: Int = 0,
 }
@@ -71,8 +74,10 @@ pub fn State.run(edit self, edit tx: Tx, client: ClientId, command: Command) {
     :join(_, _) | :rejoin(_, _, _) if membership is not none =>
       fail Refusal("You're already in a room.")
     :join(name, room) => @join(edit tx, client, Membership { room, name })
-    :rejoin(name, room, key) => @rejoin(edit tx, client, Membership { room, name }, key) catch _ {
-      @dismiss(edit tx, client, "! No seat has that key. Its game may be over.")
+    :rejoin(name, room, key) => {
+      @rejoin(edit tx, client, Membership { room, name }, key) catch NoSuchSeat(_) {
+        @dismiss(edit tx, client, "! No seat has that key. Its game may be over.")
+      }
     }
     :help => @send(edit tx, client, help_page.trim_end())
     :rules => @send(edit tx, client, rules_page.trim_end())
@@ -84,12 +89,18 @@ pub fn State.run(edit self, edit tx: Tx, client: ClientId, command: Command) {
       })
     }
   }
+
+  // This comes last, so that joining counts too. If it's too soon, the whole change is dropped.
+  if @clients.at(client).membership is some(member) {
+    edit hosted = @rooms.at_to_edit(member.room)
+    hosted.allowances.spend(member.name, hosted.room, Clock.monotonic())
+  }
 }
 
 fn State.join(edit self, edit tx: Tx, client: ClientId, member: Membership) {
   if not @rooms.has(member.room) {
     if @rooms.size() >= max_rooms { fail Refusal("There are too many rooms. Try later.") }
-    @rooms.put(member.room, Room(@pace))
+    @rooms.put(member.room, Hosted { room: Room(@pace) })
   }
 
   key = codec.hex(Random.bytes(16))
@@ -123,7 +134,7 @@ fn State.quit(edit self, edit tx: Tx, client: ClientId) {
 
 pub fn State.due_rooms(self) -> List<Text> {
   now = Clock.monotonic()
-  @rooms.keys_where((_, room) => room.is_due(now))
+  @rooms.keys_where((_, hosted) => hosted.room.is_due(now))
 }
 
 pub fn State.tick_room(edit self, edit tx: Tx, name: Str) {
@@ -147,9 +158,9 @@ fn State.change_room<R: Owned, E>(
   change: fn(edit Room, MonotonicTime, edit Mail) -> R fails E,
 ) -> R {
   var post: Mail = []
-  answer = change(edit @rooms.at_to_edit(name), Clock.monotonic(), edit post)
+  answer = change(edit @rooms.at_to_edit(name).room, Clock.monotonic(), edit post)
   for letter in post { @send(edit tx, letter.client, letter.text) }
-  if @rooms.at(name).is_deserted() { @rooms.remove(name) }
+  if @rooms.at(name).room.is_deserted() { @rooms.remove(name) }
   answer
 }
 

@@ -19,6 +19,7 @@ test "a client that never reads is dropped, and the others carry on" {
   for _ in 0..400 {
     state.run(edit tx, ann, :act(:say("x".repeat(990))))
     expect not state.take_outbox(ann).is_last
+    _ = tasks.sleep(100ms)
   }
 
   outbox = state.take_outbox(bob)

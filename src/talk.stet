@@ -4,9 +4,9 @@ import rate_limit
 import shared_state
 import tasks
 import server/listener
-import ./command
+import ./command { Command }
 import ./mail { ClientId }
-import ./pacing { line_rate, max_line_size, max_outbox_size }
+import ./pacing { TooSoon, line_rate, max_line_size, max_outbox_size }
 import ./refusal { Refusal }
 import ./state { Shared, output_signal }
 
@@ -67,14 +67,29 @@ fn run_next_line(
   line = input else return
   wait_for_allowance(edit connection, edit allowance)
   parsed = command.parse(line) else return
+
+  // If there's still no turn after a wait, another connection has taken it. Waiting again would let
+  // a crowd of them keep the server busy.
+  run_command(client, parsed) catch TooSoon { delay } {
+    pause(edit connection, delay)
+    run_command(client, parsed) catch TooSoon(_) { fail Refusal("That room is busy. Try again.") }
+  }
+}
+
+fn run_command(client: ClientId, parsed: Command) {
   shared_state.change(Shared, (state, tx) => state.run(edit tx, client, parsed))
 }
 
+// A connection has an allowance as a seat does, which also covers strangers and refused lines.
 fn wait_for_allowance(edit connection: listener.Connection, edit allowance: rate_limit.Bucket) {
   while allowance.try_take(line_rate, Clock.monotonic()) is :wait(delay) {
-    connection.flush()
-    if tasks.sleep(delay) is not :woke { fail listener.EndReason.draining }
+    pause(edit connection, delay)
   }
+}
+
+fn pause(edit connection: listener.Connection, delay: Duration) {
+  connection.flush()
+  if tasks.sleep(delay) is not :woke { fail listener.EndReason.draining }
 }
 
 // The listener calls this whenever a connection ends, unless handle_connection returned normally.
