@@ -9,6 +9,15 @@ fn with_server(scenario: fn()) {
   scenarios.run(main, settings: ["--listen", "127.0.0.1:8090"], scenario)
 }
 
+fn with_phases_of(bargain_time: Duration, order_time: Duration, scenario: fn()) {
+  settings: List<Text> = [
+    "--listen=127.0.0.1:8090",
+    "--bargain-time={bargain_time}",
+    "--order-time={order_time}",
+  ]
+  scenarios.run(main, settings: settings, scenario)
+}
+
 // Sends a line on the named connection, which stays open, and returns all that it has yet to read.
 fn send(connection: Str, line: Str) -> Text {
   write_bytes(connection, "{line}\n", 1s).bytes().utf8_lossy()
@@ -286,6 +295,15 @@ test "silent players can't hold up a game, and orders count even if they aren't 
     // What was typed too late doesn't spill into the next turn.
     expect send(a, "a3 climb up\ndone")
       == "! Orders open once everyone has typed: ready\n".repeat(2)
+  })
+}
+
+test "players who have two hours for their orders may think for more than one" with scenarios {
+  with_phases_of(3m, 2h, () => {
+    _ = start_game()
+    expect all_send("ready").contains("ORDERS (7200s)")
+    wait(65m)
+    expect all_send("done").starts_with("Results")
   })
 }
 
