@@ -307,6 +307,26 @@ test "players who have two hours for their orders may think for more than one" w
   })
 }
 
+test "silent players see their game through at any pace, and are dropped only after it"
+    with scenarios {
+  (wait_to_start, bargain_time, order_time) = (each(0m, 58m), each(1m, 9m), each(2m, 70m))
+  with_phases_of(bargain_time, order_time, () => {
+    _ = send("stranger", "help")
+    for name in ["ann", "bob"] { _ = send(name, "join {name}\nready") }
+    wait(wait_to_start)
+    _ = send("cy", "join cy\nready")
+
+    wait((bargain_time + order_time) * 12 + 1h)
+    for name in trio {
+      screen = receive(name)
+      expect screen.count("== Results ==") == 12 and screen.contains("GAME OVER")
+      expect screen.ends_with("! You've been silent for too long.\n")
+    }
+
+    expect receive("stranger").ends_with("! You've been silent for too long.\n")
+  })
+}
+
 // Joins on a connection of the same name, and returns the line that gives the seat back.
 fn join_with_key(name: Str) -> Text {
   greeting = send_until(name, "join {name}", "in a game: ")
