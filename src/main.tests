@@ -316,7 +316,8 @@ test "silent players see their game through at any pace, and are dropped only af
     wait(wait_to_start)
     _ = send("cy", "join cy\nready")
 
-    wait((bargain_time + order_time) * 12 + 1h)
+    // The clock jumps in a long wait, and each phase may end one jump late.
+    wait((bargain_time + order_time) * 12 + 1h, jumps: 1000)
     for name in trio {
       screen = receive(name)
       expect screen.count("== Results ==") == 12 and screen.contains("GAME OVER")

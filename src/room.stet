@@ -48,6 +48,8 @@ pub fn Room.new(pace: Pace) -> Room { Room { pace } }
 
 pub fn Room.is_deserted(self) -> Bool { @members.all(member => member.presence is :away) }
 
+pub fn Room.has_game(self) -> Bool { @play is not none }
+
 pub fn Room.has_member(self, name: Str) -> Bool { @find(name) is not none }
 
 pub fn Room.join(edit self, name: Str, key: Str, client: ClientId, edit post: Mail) {

@@ -184,6 +184,10 @@ pub fn State.is_in_room(self, client: ClientId) -> Bool {
   @clients.at(client).membership is not none
 }
 
+pub fn State.is_playing(self, client: ClientId) -> Bool {
+  @clients.at(client).membership is some(member) and @rooms.at(member.room).room.has_game()
+}
+
 pub fn State.has_output(self, client: ClientId) -> Bool { @clients.at(client).outbox.text != "" }
 
 pub fn State.take_outbox(edit self, client: ClientId) -> Outbox {
