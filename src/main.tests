@@ -378,6 +378,19 @@ test "only the key takes a seat, and it closes the connection that had it" with 
   })
 }
 
+test "a player's name doesn't get a stranger their seat, even once they've gone" with scenarios {
+  with_server(() => {
+    _ = start_game()
+    close("ann")
+    _ = send("bob", "quit")
+    _ = receive("stranger")
+    for name in trio {
+      expect send("stranger", "join {name}\nlook")
+        == "! That room is in the middle of a game. Try another.\n! First type: join NAME [ROOM]\n"
+    }
+  })
+}
+
 test "a player who keeps rejoining can't flood a rival out of the game" with scenarios {
   with_server(() => {
     rejoin = start_game_with_key()

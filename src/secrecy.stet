@@ -113,3 +113,22 @@ pub fn orders_stay_secret(
 
   proof_only(is_kept)
 }
+
+// A player's orders are shown to whoever has their seat. So while a game lasts, no event gives a
+// seat to another connection, but for a rejoin with that seat's own name and key.
+pub fn only_its_key_takes_a_seat(edit room: Room, event: Event, now: MonotonicTime) fails nothing {
+  proved require room.has_game()
+  claim if room.has_game() {
+    room.members.size == old room.members.size and every seat, member in room.members {
+      was = (old room.members)[seat]
+      member.name == was.name
+        and member.key == was.key
+        and if member.presence is :connected(client) {
+          was.presence == member.presence or event == :rejoin(was.name, was.key, client)
+        }
+    }
+  }
+
+  var post: Mail = []
+  _ = room.answer(event, now, edit post)
+}
