@@ -3,6 +3,11 @@
 ## Open questions
 - SPEC.md gives no numbers, and doesn't say how strong each order is, when a tower falls or when a game ends. src/rules.txt, which README.md links to, has what was decided. It was balanced with simple bots and not with people. They got one crab out of a three-player bucket in a typical game if two were allied, and usually none otherwise. Is that hard enough, or too hard?
 - Should a game outlast a restart of the server? SPEC.md doesn't ask for it, so games are kept in memory only.
+- Should three ready players be able to start without a fourth? Today anyone can join a room and never type `ready`, which holds it up for as long as they stay. The others have to move to another room.
+- Should someone who rejoins be shown the results that they missed? Today they get only the bucket and the scores. If the game ended meanwhile, their key is refused and they aren't told who won.
+- Should one address have a limit on rooms? Today one machine can start and drop 100,000 games in under a minute, and then nobody can open a room until those close two minutes later. A limit would also hit players who share an address.
+- Should a brace fail when its helper drops out of reach? Today it fails only if the helper itself is pulled loose, so pulling the crab from under a helper leaves the tower braced from two levels away.
+- Should the server be played over the open Internet? Connections aren't encrypted, so anyone on the path can read orders, private messages and keys.
 
 ## What must always hold
 1. After every turn, each crab in the bucket rests on the floor or on a supported crab, one to a space.
@@ -12,6 +17,7 @@
 5. Nobody escapes without standing on someone, and points go only to escapees and those they stood on.
 6. The result is the same in whatever order we submit.
 7. Nobody sees my orders before the turn is resolved, or reads what I told someone else in private.
+8. Nobody takes my seat in a game without my key.
 
 ## Other rules that a player would notice
 - Seats are drawn by lot. There's one more pile than there are players, and everyone starts with a crab on each of levels 1 to 3.
@@ -20,7 +26,7 @@
 - Orders are refused during bargaining, and talk is refused while orders are open.
 - `ready` and `done` can't be taken back, and everyone sees who has typed them.
 - When time runs out, the orders given so far count, sealed or not. There's a warning 20 seconds before.
-- A player who's cut off in a game is waited for, for up to two minutes or until the phase's time is up. One who quits isn't. Their crabs stay, and grip once their orders have run out, and `rejoin` with their key gives the seat back.
+- A player who's cut off in a game is waited for, for up to two minutes, though each phase still ends on time. One who quits isn't waited for. Their crabs stay, and grip once their orders have run out, and `rejoin` with their key gives the seat back.
 - A wrong key closes the connection. A right one closes any connection that still has the seat.
 - Anyone who knows a room's name may join it between games. A room closes when nobody is in it or being waited for.
 - Names and rooms are up to 16 ASCII letters and digits, and case is ignored. A message can't have control characters.

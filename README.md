@@ -49,8 +49,8 @@ have joined, a turn for whoever has the A crabs goes like this:
 - Everyone starts with three crabs, and after a turn each is still in the bucket or has escaped.
 - Pulls from the left and the right cancel one for one, and a pull that's returned doesn't count. A
   crab is loose just when what's left is more than its hold, which is 1 for a grip and 1 for each
-  helper that isn't loose. That two crabs who hold only by bracing each other both stay, when both
-  coming loose would fit this too, is only tested.
+  helper that isn't loose. That a pair or a ring of crabs who hold only by bracing one another all
+  stay is only tested.
 - A climb is made just when the crab is free, can rise that far and is stronger than all that opposes
   it. Two climbers never get the same space, or pass through each other. That the other crabs keep
   their order in a pile is only tested.
@@ -71,14 +71,16 @@ have joined, a turn for whoever has the A crabs goes like this:
 
 - Giving an order changes only that player's own orders, and only they hear of it.
 - Until the turn is resolved, nothing sent to one player depends on another's orders. That covers
-  `look`, `preview`, refusals, the screen on rejoining, and all that's announced. It's proved for each
-  event that src/secrecy.stet lists. That the timer does nothing else to a room is only tested.
+  `look`, `preview`, refusals, the screen on rejoining, and all that's announced.
 - A turn is resolved only once its time is up, or everyone who's still waited for is marked as done.
 - A private message is addressed only to its sender and its receiver, and leaves no trace in the room
   for a later screen to show.
-- Rejoining takes that seat's key.
+- During a game, a seat passes to another connection only by `rejoin` with that seat's name and key.
+  That the right key always works is only tested.
 
 The claims on orders and secrets say nothing of a call that panics, or of how long a reply takes.
+Those on secrets cover the events that src/secrecy.stet lists. That the timer does nothing else to a
+room is only tested.
 
 ## What's only tested
 
