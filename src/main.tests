@@ -114,6 +114,15 @@ test "a game needs three players, and waits for everyone in the room" with scena
   })
 }
 
+test "three ready players get their game, though a fourth never types ready" with scenarios {
+  with_server(() => {
+    _ = send("dee", "join dee")
+    for name in trio { _ = send(name, "join {name}\nready") }
+    wait(61s)
+    for name in trio { expect receive(name).contains("== Turn 1 of 12 ==") }
+  })
+}
+
 test "a whole game is played, and then another starts" with scenarios {
   with_server(() => {
     (a, b, c) = start_game()
