@@ -182,3 +182,98 @@ test "nothing sent to a player depends on another's orders or private messages" 
   worlds[0].type_line(edit tx, clients[2], "look")
   expect worlds[0].take_outbox(clients[2]).text.contains("ORDERS (10s)")
 }
+
+fn State.pass_time(edit self, edit tx: Tx, time: Duration) {
+  _ = tasks.sleep(time)
+  for name in @due_rooms() { @tick_room(edit tx, name) }
+}
+
+type Standing = outside | idle | ready
+
+// Someone who comes to the usual room. `standing` is where their own lines should have left them.
+type Guest { name: Text, client: ClientId, rejoin: Text = "", standing: Standing = :outside }
+
+fn Guest.join(edit self, edit state: State, edit tx: Tx) {
+  state.type_line(edit tx, @client, "join {@name}")
+  greeting = state.take_outbox(@client).text
+  @rejoin = greeting.cut_text("in a game: ").1 else panic("there's no key")
+  @standing = :idle
+}
+
+fn Guest.reconnect(edit self, edit state: State, edit tx: Tx) {
+  state.disconnect(edit tx, @client)
+  @client = state.connect(edit tx)
+  _ = state.take_outbox(@client)
+  @standing = :outside
+}
+
+fn Guest.act_between_games(edit self, edit state: State, edit tx: Tx, edit rng: random.Rng) {
+  if @standing is :outside { return @join(edit state, edit tx) }
+  match rng.below(10) {
+    0 => @reconnect(edit state, edit tx)
+    1 => {
+      state.type_line(edit tx, @client, "quit")
+      @reconnect(edit state, edit tx)
+    }
+    2 | 3 => {
+      @client = state.connect(edit tx)
+      state.type_line(edit tx, @client, @rejoin)
+    }
+    4 | 5 => state.type_line(edit tx, @client, ["say hi", "look", "done"][rng.below(3)])
+    else => {
+      state.type_line(edit tx, @client, "ready")
+      @standing = :ready
+    }
+  }
+}
+
+// The guests come and go until a game should start, and each has to be told just what's due.
+fn State.gather(edit self, edit tx: Tx, edit guests: List<Guest>, edit rng: random.Rng) {
+  var seconds_left: Int? = none
+  loop {
+    was_left = seconds_left
+    if rng.below(3) == 0 {
+      @pass_time(edit tx, 10s)
+      seconds_left = seconds_left.map(seconds => seconds - 10)
+    } else {
+      guests[rng.below(guests.size)].act_between_games(edit self, edit tx, edit rng)
+    }
+
+    has_three = guests.count(guest => guest.standing is :ready) >= 3
+    seconds_left = if has_three { seconds_left else 60 } else { none }
+    starts = has_three and (seconds_left == 0 or not guests.any(guest => guest.standing is :idle))
+    for edit guest in guests {
+      notices = [
+        ("The game starts in 60 seconds", was_left is none and has_three and not starts),
+        ("20 seconds left.", was_left == 30 and seconds_left == 20),
+        ("Too few are ready", was_left is not none and not has_three),
+        ("== Turn 1 of 12 ==", starts and guest.standing is :ready),
+        ("The game started without you.", starts and guest.standing is :idle),
+      ]
+      screen = @take_outbox(guest.client).text
+      expect notices.filter(((notice, _)) => screen.contains(notice))
+        == notices.filter(((_, is_due)) => is_due and guest.standing is not :outside)
+
+      if starts {
+        guest.standing = if guest.standing is :ready { :idle } else { :outside }
+      }
+
+      expect @is_in_room(guest.client) == (guest.standing is not :outside)
+    }
+
+    if starts { return }
+  }
+}
+
+test "whatever the others do, the ready get each game on time, and nobody else is seated" (
+  seed: u64,
+) {
+  var state = empty_state(), tx = Tx.for_test(), rng = random.new(seed)
+  var guests =
+    List.filled_by(4 + rng.below(4), i => Guest { name: "p{i}", client: state.connect(edit tx) })
+  for _ in 0..3 {
+    state.gather(edit tx, edit guests, edit rng)
+    for _ in 0..24 { state.pass_time(edit tx, 3m) }
+    for guest in guests { _ = state.take_outbox(guest.client) }
+  }
+}
