@@ -3,7 +3,6 @@
 ## Open questions
 - SPEC.md gives no numbers, and doesn't say how strong each order is, when a tower falls or when a game ends. src/rules.txt, which README.md links to, has what was decided. It was balanced with simple bots and not with people. They got one crab out of a three-player bucket in a typical game if two were allied, and usually none otherwise. Is that hard enough, or too hard?
 - Should a game outlast a restart of the server? SPEC.md doesn't ask for it, so games are kept in memory only.
-- Should three ready players be able to start without a fourth? Today anyone can join a room and never type `ready`, which holds it up for as long as they stay. The others have to move to another room.
 - Should someone who rejoins be shown the results that they missed? Today they get only the bucket and the scores. If the game ended meanwhile, their key is refused and they aren't told who won.
 - Should one address have a limit on rooms? Today one machine can start and drop 100,000 games in under a minute, and then nobody can open a room until those close two minutes later. A limit would also hit players who share an address.
 - Should a brace fail when its helper drops out of reach? Today it fails only if the helper itself is pulled loose, so pulling the crab from under a helper leaves the tower braced from two levels away.
@@ -18,8 +17,12 @@
 6. The result is the same in whatever order we submit.
 7. Nobody sees my orders before the turn is resolved, or reads what I told someone else in private.
 8. Nobody takes my seat in a game without my key.
+9. Three players who stay ready get their game when the wait runs out, whatever anyone else in the room does, and nobody is seated who didn't type `ready`.
 
 ## Other rules that a player would notice
+- Nothing extends the wait for a game. It's called off if fewer than three ready members remain, and a later one has its full length. It's announced once, in seconds that are rounded up, with a warning 20 seconds before its end if it's longer than that.
+- Those whom a game starts without stay connected, but are out of the room, and their keys no longer work.
+- Between games, a member who's cut off leaves the room at once, even if they were ready.
 - Seats are drawn by lot. There's one more pile than there are players, and everyone starts with a crab on each of levels 1 to 3.
 - Fallen crabs land one at a time: those pulled loose, and then those from towers. Each group goes from the left and from the floor up, except that a crab that came loose for want of a helper lands after it.
 - A crab that's pulled out from low down can land higher than it was. You may pull your own.

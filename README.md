@@ -20,8 +20,10 @@ Here A1 can climb out if B2 braces A2 and C2 braces B2. But if C1 pulls C2 away,
     tmp/main --listen 127.0.0.1:4000
 
 Use `--listen :4000` to let other machines in. `--bargain-time 3m` and `--order-time 2m` set the
-longest that each phase lasts, and those are the defaults. Games are kept in memory, so a restart
-ends them, and connections aren't encrypted.
+longest that each phase lasts. `--ready-time 1m` sets how long three or more ready players wait for
+the rest of the room, before the game starts without them. Those are the defaults.
+
+Games are kept in memory, so a restart ends them, and connections aren't encrypted.
 
 Each player connects with any line-by-line client, such as `nc 127.0.0.1 4000`. Once ann, bob and cy
 have joined, a turn for whoever has the A crabs goes like this:
@@ -29,7 +31,7 @@ have joined, a turn for whoever has the A crabs goes like this:
 | Type | To |
 |-|-|
 | `join ann` | enter the usual room. `join ann pier` would pick another. |
-| `ready` | start, once everyone in the room has typed it |
+| `ready` | start, once everyone in the room has typed it, or a minute after three have |
 | `tell bob Brace C3, and I'll owe you` | bargain in private. `say` talks to everyone. |
 | `ready` | finish bargaining |
 | `A3 climb left` | give an order. Others are `A2 brace B3`, `A3 pull C3` and `A1 grip`. |

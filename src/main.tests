@@ -9,6 +9,11 @@ fn with_server(scenario: fn()) {
   scenarios.run(main, settings: ["--listen", "127.0.0.1:8090"], scenario)
 }
 
+fn with_ready_time(time: Duration, scenario: fn()) {
+  settings: List<Text> = ["--listen=127.0.0.1:8090", "--ready-time={time}"]
+  scenarios.run(main, settings: settings, scenario)
+}
+
 fn with_phases_of(bargain_time: Duration, order_time: Duration, scenario: fn()) {
   settings: List<Text> = [
     "--listen=127.0.0.1:8090",
@@ -99,7 +104,7 @@ test "a shutdown tells the players, and doesn't wait for them" with scenarios {
   })
 }
 
-test "a game needs three players, and waits for everyone in the room" with scenarios {
+test "a game needs three players, and starts at once when everyone left is ready" with scenarios {
   with_server(() => {
     expect send("ann", "ready").ends_with("! First type: join NAME [ROOM]\n")
     for name in ["ann", "bob"] { _ = send(name, "join {name}\nready") }
@@ -120,6 +125,103 @@ test "three ready players get their game, though a fourth never types ready" wit
     for name in trio { _ = send(name, "join {name}\nready") }
     wait(61s)
     for name in trio { expect receive(name).contains("== Turn 1 of 12 ==") }
+  })
+}
+
+const left_out = "The game started without you. Type: join NAME [ROOM]\n"
+
+// Has dee join and stay idle while the three get ready, and returns dee's line for rejoining.
+fn begin_wait(length: Str) -> Text {
+  for name in trio { _ = send(name, "join {name}") }
+  rejoin = join_with_key("dee")
+  for name in ["ann", "bob"] { _ = send(name, "ready") }
+
+  notice = "cy is ready.\nThe game starts in {length}, with those who are ready.\n"
+  expect send("cy", "ready").ends_with(notice)
+  for name in ["ann", "bob", "dee"] { expect receive(name).ends_with(notice) }
+  rejoin
+}
+
+test "someone who's left out stays connected, but is out of the room and has no key"
+    with scenarios {
+  with_ready_time(5s, () => {
+    rejoin = begin_wait("5 seconds")
+    wait(6s)
+    for name in trio {
+      expect receive(name).contains("  pile  1     2     3     4\n")
+    }
+
+    expect send("ann", "say hello") == "[ann] hello\n"
+    expect receive("dee") == left_out
+    expect send("dee", "look") == "! First type: join NAME [ROOM]\n"
+    expect send("dee", "join dee pier").starts_with("dee joined. In the room: dee.\n")
+    expect send("new", rejoin).ends_with("! No seat has that key. Its game may be over.\n")
+  })
+}
+
+test "latecomers don't extend the wait, and play only if they're ready" with scenarios {
+  with_server(() => {
+    _ = begin_wait("60 seconds")
+    wait(30s)
+    _ = send("eve", "join eve\nready")
+    wait(20s)
+    _ = send("fay", "join fay")
+    wait(8s)
+    heard = receive("ann")
+    expect heard.contains("eve is ready.\n20 seconds left.\nfay joined.")
+    expect heard.ends_with("eve (ready), fay.\n")
+
+    wait(3s)
+    for name in ["ann", "bob", "cy", "eve"] {
+      expect receive(name).contains("  pile  1     2     3     4     5\n")
+    }
+
+    for name in ["dee", "fay"] { expect receive(name).ends_with(left_out) }
+  })
+}
+
+test "the start is off when too few are ready, and a later wait has its full length"
+    with scenarios {
+  with_server(() => {
+    _ = begin_wait("60 seconds")
+    wait(10s)
+    _ = send("cy", "quit")
+    wait(60s)
+    for name in ["ann", "bob", "dee"] {
+      expect receive(name) == "cy left.\nToo few are ready, so the start is off.\n"
+    }
+
+    expect send("eve", "join eve\nready").contains("The game starts in 60 seconds,")
+    wait(10s)
+    screen = send("dee", "ready")
+    expect screen.starts_with("eve joined.") and screen.contains("  3     4     5\n")
+
+    // The wait ended with the start, so nothing more comes of it.
+    wait(60s)
+    expect receive("dee") == ""
+  })
+}
+
+test "of those who get ready just as the wait runs out, each is seated or told why not"
+    with scenarios {
+  with_ready_time(1s, () => {
+    late = ["eve", "fay", "gus"]
+    for name in late { _ = send(name, "join {name}") }
+    _ = begin_wait("1 second")
+    replies = simulate(only: [], () => tasks.map_index(3, i => {
+      _ = tasks.sleep(900ms * i)
+      send(late[i], "ready")
+    }))
+
+    wait(2s)
+    seated = receive("ann")
+    for i, name in late {
+      screen = replies[i] + receive(name)
+      is_seated = seated.contains(" {name}: 0 points")
+      expect screen.contains("{name} is ready.") == is_seated
+      expect screen.contains("{name} (you)") == is_seated
+      expect screen.ends_with("{left_out}! First type: join NAME [ROOM]\n") == not is_seated
+    }
   })
 }
 

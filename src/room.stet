@@ -13,8 +13,8 @@ import ./screen
 const warning_time = 20s
 const reconnect_time = 2m
 
-// The longest that each phase of a turn lasts.
-pub data Pace { bargain_time: Duration, order_time: Duration }
+// The longest that the ready wait for the rest of the room, and that each phase of a turn lasts.
+pub data Pace { ready_time: Duration, bargain_time: Duration, order_time: Duration }
 
 type Countdown { deadline: MonotonicTime, needs_warning: Bool }
 
@@ -24,6 +24,12 @@ fn Countdown.new(now: MonotonicTime, length: Duration) -> Countdown {
 
 fn Countdown.is_due(self, now: MonotonicTime) -> Bool {
   now >= if @needs_warning { @deadline - warning_time } else { @deadline }
+}
+
+fn Countdown.warn_if_due(edit self, members: [Member], now: MonotonicTime, edit post: Mail) {
+  if not @is_due(now) { return }
+  @needs_warning = false
+  post += letters_to(members, "{warning_time.seconds()} seconds left.")
 }
 
 // A game in progress, and the time that's left in its phase.
@@ -41,8 +47,13 @@ fn Member.is_overdue(self, now: MonotonicTime) -> Bool {
 
 pub data NoSuchSeat {}
 
-// During a game, the members are in order of seat.
-pub type Room { pace: Pace, members: List<Member> = [], play: Play? = none }
+pub type Room {
+  pace: Pace,
+  members: List<Member> = [],  // During a game, they're in order of seat.
+  wait: Countdown? = none,     // It runs between games, while enough members are ready.
+  play: Play? = none,
+}
+  claim @play is none or @wait is none
 
 pub fn Room.new(pace: Pace) -> Room { Room { pace } }
 
@@ -151,16 +162,19 @@ pub fn Room.act(edit self, name: Str, action: Action, now: MonotonicTime, edit p
 // Whether `tick` has anything to do.
 pub fn Room.is_due(self, now: MonotonicTime) -> Bool {
   @members.any(member => member.is_overdue(now))
+    or (@wait is some(wait) and wait.is_due(now))
     or (@play is some(play) and play.countdown.is_due(now))
 }
 
-pub fn Room.tick(edit self, now: MonotonicTime, edit post: Mail) {
+// Returns the clients that are no longer in the room, because a game started without them.
+pub fn Room.tick(edit self, now: MonotonicTime, edit post: Mail) -> List<ClientId> {
   // Each departure may end the game, which frees the other empty seats too.
   while @members.find_where(member => member.is_overdue(now)) is some(seat) {
     @leave(@members[seat].name, now, edit post)
   }
 
   @check_deadline(now, edit post)
+  @check_wait(now, edit post)
 }
 
 fn Room.check_deadline(edit self, now: MonotonicTime, edit post: Mail) {
@@ -168,10 +182,25 @@ fn Room.check_deadline(edit self, now: MonotonicTime, edit post: Mail) {
   if now >= play.countdown.deadline {
     @announce("Time's up.", edit post)
     @end_phase(now, edit post)
-  } else if play.countdown.is_due(now) {
-    play.countdown.needs_warning = false
-    @announce("{warning_time.seconds()} seconds left.", edit post)
+  } else {
+    play.countdown.warn_if_due(@members, now, edit post)
   }
+}
+
+fn Room.check_wait(edit self, now: MonotonicTime, edit post: Mail) -> List<ClientId> {
+  edit wait = @wait else return []
+  if now < wait.deadline {
+    wait.warn_if_due(@members, now, edit post)
+    return []
+  }
+
+  left_out = @members.filter(member => not member.wants_game)
+  @members.retain(member => member.wants_game)
+  @start_game(now, edit post)
+
+  notices = letters_to(left_out, "The game started without you. Type: join NAME [ROOM]")
+  post += notices
+  notices.map(letter => letter.client)
 }
 
 fn Room.whisper(self, sender: Str, receiver: Str, message: Str, edit post: Mail) {
@@ -219,8 +248,23 @@ fn Room.advance_if_all_finished(edit self, now: MonotonicTime, edit post: Mail) 
 
   if @play is some(play) {
     if have_all_finished(@members, play.game.players) { @end_phase(now, edit post) }
-  } else if @members.size >= min_players and @members.all(member => member.wants_game) {
+  } else {
+    @start_or_wait(now, edit post)
+  }
+}
+
+fn Room.start_or_wait(edit self, now: MonotonicTime, edit post: Mail) {
+  if @members.count(member => member.wants_game) < min_players {
+    if @wait is not none {
+      @announce("Too few are ready, so the start is off.", edit post)
+    }
+
+    @wait = none
+  } else if @members.all(member => member.wants_game) {
     @start_game(now, edit post)
+  } else if @wait is none {
+    @wait = Countdown(now, @pace.ready_time)
+    @announce(screen.start_notice(@pace.ready_time), edit post)
   }
 }
 
@@ -238,6 +282,7 @@ fn Room.start_game(edit self, now: MonotonicTime, edit post: Mail) {
   rng.shuffle(edit @members)
   for edit member in @members { member.wants_game = false }
   game = Game(@members.map(member => member.name))
+  @wait = none
   @play = Play { game, countdown: Countdown(now, @pace.bargain_time) }
   @show_everyone(now, edit post)
 }

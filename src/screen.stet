@@ -5,6 +5,12 @@ import ./game { Ending, Game, max_turns }
 import ./picture { draw }
 import ./turn { Outcome, resolve }
 
+pub fn start_notice(wait: Duration) -> Text {
+  seconds = wait.ms().ceil_div(1000)
+  unit = if seconds == 1 { "second" } else { "seconds" }
+  "The game starts in {seconds} {unit}, with those who are ready."
+}
+
 // The whole game, as one player sees it.
 pub fn overview(game: Game, seat: Seat, time_left: Duration) -> Text {
   "\n== Turn {game.turn} of {max_turns} ==\n{draw(game.bucket)}\n{scoreboard(game, seat)}\n"

@@ -3,7 +3,7 @@
 part of room
 
 // All that can happen to a room. Add a case for each new way to change one. `tick` is made of
-// `leave` and `check_deadline`.
+// `leave`, `check_deadline` and `check_wait`.
 pub type Event =
   | join(name: Text, key: Text, client: ClientId)
   | rejoin(name: Text, key: Text, client: ClientId)
@@ -11,6 +11,7 @@ pub type Event =
   | leave(name: Text)
   | act(name: Text, action: Action)
   | check_deadline
+  | check_wait
 
 type Answer = accepted | replaced(ClientId) | refused(Refusal) | no_such_seat
 
@@ -26,6 +27,7 @@ inline fn Room.answer(edit self, event: Event, now: MonotonicTime, edit post: Ma
       :leave(name) => @leave(name, now, edit post)
       :act(name, action) => @act(name, action, now, edit post)
       :check_deadline => @check_deadline(now, edit post)
+      :check_wait => _ = @check_wait(now, edit post)
     }
   } catch failure {
     return match failure {
@@ -102,6 +104,7 @@ pub fn orders_stay_secret(
     prove if event is :lose_connection(_) { is_kept }
     prove if event is :leave(_) { is_kept }
     prove if event is :check_deadline { is_kept }
+    prove if event is :check_wait { is_kept }
     prove if event is :act(_, :look) { is_kept }
     prove if event is :act(_, :preview) { is_kept }
     prove if event is :act(_, :ready) { is_kept }

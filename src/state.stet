@@ -139,7 +139,8 @@ pub fn State.due_rooms(self) -> List<Text> {
 
 pub fn State.tick_room(edit self, edit tx: Tx, name: Str) {
   if not @rooms.has(name) { return }  // Its last member may have left since it fell due.
-  @change_room(edit tx, name, (room, now, post) => room.tick(now, edit post))
+  left_out = @change_room(edit tx, name, (room, now, post) => room.tick(now, edit post))
+  for client in left_out { @clients.at_to_edit(client).membership = none }
 }
 
 pub fn State.abandon_room(edit self, edit tx: Tx, name: Str) {

@@ -4,7 +4,9 @@ import system
 import ./game { Phase }
 import ./timer
 
-fn empty_state() -> State { State { pace: Pace { bargain_time: 3m, order_time: 2m } } }
+fn empty_state() -> State {
+  State { pace: Pace { ready_time: 1m, bargain_time: 3m, order_time: 2m } }
+}
 
 fn State.enter(edit self, edit tx: Tx, name: Str, room: Str) -> ClientId {
   client = @connect(edit tx)
