@@ -34,6 +34,6 @@
 - Anyone who knows a room's name may join it between games. A room closes when nobody is in it or being waited for.
 - Names and rooms are up to 16 ASCII letters and digits, and case is ignored. A message can't have control characters.
 - A line is at most 1,000 bytes. After a burst of 30, a client's lines are read at 10 a second. So are a seat's, including `join` and `rejoin`, whichever connections they come from. Lines that come faster wait their turn, but a `join` or `rejoin` that loses its turn to another is refused.
-- A client that has sent nothing for an hour is disconnected, though not until its game is over.
+- A client that has sent nothing for an hour is disconnected, though not during its game, or while it's ready and the wait for one is running.
 - A client is also disconnected if it stalls for a minute in the middle of a line, or once 280 KB is waiting to be sent to it.
 - A refusal begins with `!` and changes nothing.

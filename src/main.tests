@@ -225,6 +225,25 @@ test "of those who get ready just as the wait runs out, each is seated or told w
   })
 }
 
+test "the ready aren't dropped for their silence while the wait runs" with scenarios {
+  (wait_for_third, ready_time) = each((59m, 2m), (0m, 2h))
+  with_ready_time(ready_time, () => {
+    for name in ["ann", "bob"] { _ = send(name, "join {name}\nready") }
+    wait(wait_for_third)
+    _ = send("dee", "join dee")
+    _ = send("eve", "join eve")
+    _ = send("cy", "join cy\nready")
+    for _ in 0..4 {
+      _ = send("dee", "look")
+      wait(ready_time / 4)
+    }
+
+    wait(2s)
+    for name in trio { expect receive(name).contains("{name} (you)") }
+    expect receive("eve").ends_with("! You've been silent for too long.\n") == (ready_time > 1h)
+  })
+}
+
 test "a whole game is played, and then another starts" with scenarios {
   with_server(() => {
     (a, b, c) = start_game()

@@ -59,7 +59,12 @@ pub fn Room.new(pace: Pace) -> Room { Room { pace } }
 
 pub fn Room.is_deserted(self) -> Bool { @members.all(member => member.presence is :away) }
 
-pub fn Room.has_game(self) -> Bool { @play is not none }
+fn Room.has_game(self) -> Bool { @play is not none }
+
+// Whether this member is in a game, or will be when the wait runs out.
+pub fn Room.is_counting_on(self, name: Str) -> Bool {
+  @has_game() or (@wait is not none and @members[@seat_of(name)].wants_game)
+}
 
 pub fn Room.has_member(self, name: Str) -> Bool { @find(name) is not none }
 

@@ -185,8 +185,9 @@ pub fn State.is_in_room(self, client: ClientId) -> Bool {
   @clients.at(client).membership is not none
 }
 
-pub fn State.is_playing(self, client: ClientId) -> Bool {
-  @clients.at(client).membership is some(member) and @rooms.at(member.room).room.has_game()
+pub fn State.is_counted_on(self, client: ClientId) -> Bool {
+  @clients.at(client).membership is some(member)
+    and @rooms.at(member.room).room.is_counting_on(member.name)
 }
 
 pub fn State.has_output(self, client: ClientId) -> Bool { @clients.at(client).outbox.text != "" }

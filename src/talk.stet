@@ -48,9 +48,9 @@ fn run_next_line(
   client: ClientId,
   edit allowance: rate_limit.Bucket,
 ) {
-  // A game has time limits of its own, and a player may use all of them to think.
-  is_playing = shared_state.read(Shared, state => state.is_playing(client))
-  connection.idle_timeout = if is_playing { forever } else { options.idle_timeout }
+  // A game and the wait for it have time limits of their own, and a player may sit them all out.
+  is_counted_on = shared_state.read(Shared, state => state.is_counted_on(client))
+  connection.idle_timeout = if is_counted_on { forever } else { options.idle_timeout }
   connection.mark_idle()
   input = connection.read_line_or(
     max_line_size,
