@@ -486,6 +486,19 @@ test "a player who's cut off is waited for, and comes back to her orders" with s
   })
 }
 
+test "a player who was cut off learns what happened, and who won" with scenarios {
+  with_phases_of(5s, 5s, () => {
+    rejoin = start_game_with_key()
+    close("ann")
+    wait(15s)
+    expect send("new", rejoin).contains("== Results of turn 1 ==\nEveryone grips")
+
+    close("new")
+    wait(3m)
+    expect send("newer", rejoin).contains("Nobody got out, so nobody wins.")
+  })
+}
+
 test "only the key takes a seat, and it closes the connection that had it" with scenarios {
   with_server(() => {
     rejoin = start_game_with_key()
