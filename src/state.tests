@@ -279,3 +279,107 @@ test "whatever the others do, the ready get each game on time, and nobody else i
     for guest in guests { _ = state.take_outbox(guest.client) }
   }
 }
+
+// What a room has been told of its game, as noted by a player who never leaves.
+type Witness { client: ClientId, turns: Int = 0, results: Text = "", last_screen: Text = "" }
+
+fn Witness.listen(edit self, edit state: State) {
+  heard = state.take_outbox(@client).text
+  told = heard.cut_text("\n== Results ==\n").1 else return
+  screen_start = told.find_bytes("\n== Turn") else panic("a screen follows the results")
+  @turns += 1
+  @results += "\n== Results of turn {@turns} ==\n{told[..screen_start]}"
+  @last_screen = told[screen_start..].replace(" (you)", "")
+}
+
+// Types a line, and returns just the reply.
+fn State.ask(edit self, edit tx: Tx, client: ClientId, line: Str) -> Text {
+  _ = @take_outbox(client)
+  @type_line(edit tx, client, line)
+  @take_outbox(client).text
+}
+
+fn Guest.act_in_game(
+  edit self,
+  edit state: State,
+  edit tx: Tx,
+  witness: Witness,
+  edit rng: random.Rng,
+) {
+  if @client != witness.client and rng.below(5) == 0 {
+    @client = state.connect(edit tx)
+    @standing = :idle
+    shown = state.ask(edit tx, @client, @rejoin)
+    expect shown == "{@name} is back.\n" + witness.results + state.ask(edit tx, @client, "look")
+    expect state.take_outbox(witness.client).text == "{@name} is back.\n"
+  } else if @client != witness.client and rng.below(8) == 0 {
+    if rng.below(2) == 0 { state.type_line(edit tx, @client, "quit") }
+    @reconnect(edit state, edit tx)
+  } else {
+    for _ in 0..6 { state.type_line(edit tx, @client, random_order(edit rng)) }
+    state.type_line(edit tx, @client, ["ready", "done", "say hi", "tell p1 psst"][rng.below(4)])
+  }
+}
+
+// Tries the line that gave this guest their seat in the game that has ended.
+fn Guest.look_back(edit self, edit state: State, edit tx: Tx, witness: Witness, rejoin: Str) {
+  recap = witness.results + witness.last_screen.replace(" {@name}:", " {@name} (you):")
+  roll_call = state.ask(edit tx, witness.client, "look")
+  client = state.connect(edit tx)
+  _ = state.take_outbox(@client)
+  shown = state.ask(edit tx, client, rejoin)
+
+  has_place = @standing is not :outside and @rejoin == rejoin
+  expect state.is_in_room(client) == has_place
+  if has_place {
+    expect shown == "{@name} is back.\n" + recap + roll_call
+    expect state.take_outbox(replace(edit @client, client)).is_last
+  } else {
+    expect shown == recap.replace("type: ready", "type: join NAME [ROOM]")
+    expect not state.has_output(witness.client) and not state.has_output(@client)
+  }
+}
+
+test "whenever a player returns, they're shown just what the room was told of their game" (
+  seed: u64,
+) {
+  var state = empty_state(), tx = Tx.for_test(), rng = random.new(seed)
+  var guests = List.filled_by(3, i => Guest { name: "p{i}", client: state.connect(edit tx) })
+  var rejoins = List<Text>()
+  for _ in 0..2 {
+    for edit guest in guests {
+      if guest.standing is :outside { guest.join(edit state, edit tx) }
+    }
+
+    for guest in guests { state.type_line(edit tx, guest.client, "ready") }
+    for expired in rejoins.filter(line => not guests.any(guest => guest.rejoin == line)) {
+      stranger = state.connect(edit tx)
+      expect state.ask(edit tx, stranger, expired)
+        == "! No seat has that key. Its game may be over.\n"
+    }
+
+    rejoins = guests.map(guest => guest.rejoin)
+    var witness = Witness { client: guests[0].client }
+    witness.listen(edit state)
+    while not witness.last_screen.contains("GAME OVER") {
+      if rng.below(3) == 0 {
+        state.pass_time(edit tx, 90s)
+      } else {
+        guests[rng.below(3)].act_in_game(edit state, edit tx, witness, edit rng)
+      }
+
+      witness.listen(edit state)
+    }
+
+    for _ in 0..12 {
+      state.pass_time(edit tx, 1m)
+      who = 1 + rng.below(2)
+      edit guest = guests[who]
+      match rng.below(4) {
+        0 if guest.standing is :outside => guest.join(edit state, edit tx)
+        0 => guest.reconnect(edit state, edit tx)
+        else => guest.look_back(edit state, edit tx, witness, rejoins[who])
+      }
+    }
+  }
+}
