@@ -3,7 +3,6 @@
 ## Open questions
 - SPEC.md gives no numbers, and doesn't say how strong each order is, when a tower falls or when a game ends. src/rules.txt, which README.md links to, has what was decided. It was balanced with simple bots and not with people. They got one crab out of a three-player bucket in a typical game if two were allied, and usually none otherwise. Is that hard enough, or too hard?
 - Should a game outlast a restart of the server? SPEC.md doesn't ask for it, so games are kept in memory only.
-- Should someone who rejoins be shown the results that they missed? Today they get only the bucket and the scores. If the game ended meanwhile, their key is refused and they aren't told who won.
 - Should one address have a limit on rooms? Today one machine can start and drop 100,000 games in under a minute, and then nobody can open a room until those close two minutes later. A limit would also hit players who share an address.
 - Should a brace fail when its helper drops out of reach? Today it fails only if the helper itself is pulled loose, so pulling the crab from under a helper leaves the tower braced from two levels away.
 - Should the server be played over the open Internet? Connections aren't encrypted, so anyone on the path can read orders, private messages and keys.
@@ -18,6 +17,7 @@
 7. Nobody sees my orders before the turn is resolved, or reads what I told someone else in private.
 8. Nobody takes my seat in a game without my key.
 9. Three players who stay ready get their game when the wait runs out, whatever anyone else in the room does, and nobody is seated who didn't type `ready`.
+10. What I'm shown of past turns is exactly what the room was told, and never includes unresolved orders or private messages.
 
 ## Other rules that a player would notice
 - Nothing extends the wait for a game. It's called off if fewer than three ready members remain, and a later one has its full length. It's announced once, in seconds that are rounded up, with a warning 20 seconds before its end if it's longer than that.
@@ -30,7 +30,8 @@
 - `ready` and `done` can't be taken back, and everyone sees who has typed them.
 - When time runs out, the orders given so far count, sealed or not. There's a warning 20 seconds before.
 - A player who's cut off in a game is waited for, for up to two minutes, though each phase still ends on time. One who quits isn't waited for. Their crabs stay, and grip once their orders have run out, and `rejoin` with their key gives the seat back.
-- A wrong key closes the connection. A right one closes any connection that still has the seat.
+- A wrong or expired key closes the connection. A right one closes any connection that still has the seat.
+- After a game, a player who rejoins and still has their place is shown that game, and then who's in the room. One who has lost it is shown the game and stays outside, and the room hears nothing. Joining again gives a new key, which takes the new place but doesn't show the game.
 - Anyone who knows a room's name may join it between games. A room closes when nobody is in it or being waited for.
 - Names and rooms are up to 16 ASCII letters and digits, and case is ignored. A message can't have control characters.
 - A line is at most 1,000 bytes. After a burst of 30, a client's lines are read at 10 a second. So are a seat's, including `join` and `rejoin`, whichever connections they come from. Lines that come faster wait their turn, but a `join` or `rejoin` that loses its turn to another is refused.

@@ -40,6 +40,11 @@ have joined, a turn for whoever has the A crabs goes like this:
 
 `rules` prints [the rules](src/rules.txt), and `help` lists [the commands](src/help.txt).
 
+If you're cut off, connect again and type the `rejoin` line that you got when you joined. It shows the
+results of every turn so far. After the game, it also shows the final bucket, the scores and who won,
+until the room's next game starts or the room closes, which it does once nobody is left in it. Talk,
+public or private, isn't kept or shown again.
+
 ## What's proved
 
 **A turn,** for three to seven players and any orders that were accepted:

@@ -499,6 +499,97 @@ test "a player who was cut off learns what happened, and who won" with scenarios
   })
 }
 
+test "every rejoin shows the past results, and no talk or open orders" with scenarios {
+  with_server(() => {
+    rejoins = Map.of(trio, name => ("{name}", join_with_key(name)))
+    (a, b, c) = start_game()
+    rejoin = rejoins.get(c) else panic("everyone has a key")
+    _ = send(a, "say hello\ntell {c} psst")
+    _ = all_send("ready")
+    close(c)
+    _ = send(b, "b3 climb right")
+    wait(121s)
+    first = (receive(a).cut_text("== Results ==\n").1 else panic("time's up")).cut_text("== Turn").0
+    expect first.starts_with("B3 climbs onto pile 4.\n")
+
+    for line in ["ready", "done", "say hello\nready"] {
+      for name in [a, b] { _ = send(name, line) }
+    }
+
+    _ = receive("new")
+    expect send(a, "a3 climb left").ends_with("A3 climb left.\n")
+    past = "{c} is back.\n\n== Results of turn 1 ==\n{first}"
+      + "== Results of turn 2 ==\nEveryone grips, and nobody moves.\n\n== Turn 3 of 12 ==\n"
+    shown = send("new", rejoin)
+    expect shown.starts_with(past) and shown.contains("ORDERS (")
+    expect not ["climb left.", "hello", "psst"].any(secret => shown.contains(secret))
+    for name in [a, b] { expect receive(name) == "{c} is back.\n" }
+    expect send("newer", rejoin).contains(past)
+  })
+}
+
+// Plays a game that cy is cut off from, and has a newcomer take that name. Returns the lines with
+// which ann and the first cy rejoin.
+fn finish_game_without_cy() -> (Text, Text) {
+  rejoins = (join_with_key("ann"), join_with_key("cy"))
+  _ = start_game()
+  close("cy")
+  wait(3m)
+  _ = send("newcomer", "join cy")
+  for name in ["ann", "bob"] { expect receive(name).contains("GAME OVER") }
+  rejoins
+}
+
+test "a player who has lost their place sees the last game from outside" with scenarios {
+  with_phases_of(5s, 5s, () => {
+    (_, rejoin) = finish_game_without_cy()
+    shown = send("cy", rejoin)
+    expect shown.count("== Results of turn ") == 12 and shown.contains("== Turn 12 of 12 ==\n  4 ")
+    expect shown.contains("cy (you): 0 points\n")
+    expect shown.ends_with("so nobody wins. To play again, type: join NAME [ROOM]\n")
+
+    for name in ["ann", "bob", "newcomer"] { expect receive(name) == "" }
+    expect send("newcomer", "look").ends_with(", cy.\n")
+    expect send("cy", "join cy2").starts_with("cy2 joined.")
+  })
+}
+
+fn is_turned_away(rejoin: Str) -> Bool {
+  _ = receive("stranger")
+  reply = write_bytes("stranger", "{rejoin}\n", 1s)
+  close("stranger")
+  reply.bytes() == "! No seat has that key. Its game may be over.\n" and reply.is_closed()
+}
+
+test "a finished game is shown only to its keys, and only until the next starts" with scenarios {
+  with_phases_of(5s, 5s, () => {
+    (ann, cy) = finish_game_without_cy()
+    expect is_turned_away("rejoin cy beach 00") and is_turned_away(ann.replace("ann", "cy"))
+    expect not is_turned_away(cy)
+
+    for name in ["ann", "bob", "newcomer"] { _ = send(name, "ready") }
+    expect is_turned_away(cy)
+    expect send("new", ann).contains("ann is back.\n\n== Turn 1 of 12 ==")
+  })
+}
+
+test "a finished game goes with its room, which those outside don't keep open" with scenarios {
+  with_phases_of(5s, 5s, () => {
+    (_, rejoin) = finish_game_without_cy()
+    expect send("cy", rejoin).contains("GAME OVER")
+    for name in ["ann", "bob", "newcomer"] { _ = send(name, "quit") }
+    expect is_turned_away(rejoin)
+  })
+}
+
+test "someone who joined after a game isn't shown it" with scenarios {
+  with_phases_of(5s, 5s, () => {
+    _ = finish_game_without_cy()
+    _ = send("newcomer", "quit")
+    expect send("new", join_with_key("cy")).contains("cy is back.\nIn the room: ")
+  })
+}
+
 test "only the key takes a seat, and it closes the connection that had it" with scenarios {
   with_server(() => {
     rejoin = start_game_with_key()

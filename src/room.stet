@@ -8,7 +8,7 @@ import ./crab { Seat, max_players, min_players }
 import ./game { Game, Player }
 import ./mail { ClientId, Letter, Mail }
 import ./refusal { Refusal }
-import ./screen
+import ./screen { History }
 
 const warning_time = 20s
 const reconnect_time = 2m
@@ -33,7 +33,16 @@ fn Countdown.warn_if_due(edit self, members: [Member], now: MonotonicTime, edit 
 }
 
 // A game in progress, and the time that's left in its phase.
-type Play { game: Game, countdown: Countdown }
+type Play { game: Game, countdown: Countdown, history: History = [] }
+
+// A game that's over, and the members who had its seats, wherever they are now.
+type PastGame { game: Game, history: History, seated: List<Member> }
+
+// Returns none unless the name and key are those of one of its players.
+fn PastGame.recap(self, name: Str, key: Str, is_in_room: Bool) -> Text? {
+  seat = try seat_with_key(@seated, name, key)
+  screen.past_results(@history) + screen.last_overview(@game, seat, is_in_room)
+}
 
 // Someone who goes in the middle of a game keeps their seat. The others wait for one who was cut
 // off, for a while, but not for one who's away.
@@ -45,15 +54,23 @@ fn Member.is_overdue(self, now: MonotonicTime) -> Bool {
   @presence is :cut_off(until) and now >= until
 }
 
+fn seat_with_key(members: [Member], name: Str, key: Str) -> Int? {
+  members.find_where(member => member.name == name and sha256.constant_time_eq(member.key, key))
+}
+
 pub data NoSuchSeat {}
+
+// Where a `rejoin` leaves its client. `replaced` had the seat until now, and is still connected.
+pub type Arrival = in_room(replaced: ClientId?) | outside
 
 pub type Room {
   pace: Pace,
   members: List<Member> = [],  // During a game, they're in order of seat.
   wait: Countdown? = none,     // It runs between games, while enough members are ready.
   play: Play? = none,
+  last_game: Frozen<PastGame>? = none,
 }
-  claim @play is none or @wait is none
+  claim @play is none or (@wait is none and @last_game is none)
 
 pub fn Room.new(pace: Pace) -> Room { Room { pace } }
 
@@ -84,7 +101,7 @@ pub fn Room.join(edit self, name: Str, key: Str, client: ClientId, edit post: Ma
   )
 }
 
-// Returns the client that had the seat until now, if it's still connected.
+// A player of the last game who has since lost their place is shown that game, and stays outside.
 pub fn Room.rejoin(
   edit self,
   name: Str,
@@ -92,19 +109,25 @@ pub fn Room.rejoin(
   client: ClientId,
   now: MonotonicTime,
   edit post: Mail,
-) -> ClientId? {
+) -> Arrival {
   // Only its key takes a seat, and so shows that seat's orders.
-  claim if succeeds {
+  claim if succeeds and result is :in_room(_) {
     any member in old @members { member.name == name and member.key == key }
   }
 
-  seat = @find(name) else fail NoSuchSeat {}
-  if not sha256.constant_time_eq(@members[seat].key, key) { fail NoSuchSeat {} }
+  place = seat_with_key(@members, name, key)
+  recap = @last_game?.value.recap(name, key, is_in_room: place is not none)
+  seat = place else {
+    post.push(Letter { client, text: recap else fail NoSuchSeat {} })
+    return :outside
+  }
 
   previous = replace(edit @members[seat].presence, :connected(client))
   @announce("{name} is back.", edit post)
-  @members[seat].tell(@view(seat, now), edit post)
-  if previous is :connected(replaced) { replaced } else { none }
+  if recap is some(text) { @members[seat].tell(text, edit post) }
+  so_far = if @play is some(play) { screen.past_results(play.history) } else { "" }
+  @members[seat].tell(so_far + @view(seat, now), edit post)
+  :in_room(if previous is :connected(replaced) { replaced } else { none })
 }
 
 pub fn Room.lose_connection(edit self, name: Str, now: MonotonicTime, edit post: Mail) {
@@ -288,6 +311,7 @@ fn Room.start_game(edit self, now: MonotonicTime, edit post: Mail) {
   for edit member in @members { member.wants_game = false }
   game = Game(@members.map(member => member.name))
   @wait = none
+  @last_game = none
   @play = Play { game, countdown: Countdown(now, @pace.bargain_time) }
   @show_everyone(now, edit post)
 }
@@ -307,13 +331,15 @@ fn Room.end_phase(edit self, now: MonotonicTime, edit post: Mail) {
     play.game.open_orders()
     play.countdown = Countdown(now, @pace.order_time)
   } else {
-    outcome = play.game.resolve_turn()
+    report = screen.report(play.game.resolve_turn())
+    play.history.push(Frozen.of(report))
     play.countdown = Countdown(now, @pace.bargain_time)
-    @announce(screen.results(outcome), edit post)
+    @announce(screen.results(report), edit post)
   }
 
   @show_everyone(now, edit post)
-  if @play?.game.phase is some(:over(_)) {
+  if @play is some(ended) and ended.game.phase is :over(_) {
+    @last_game = Frozen.of(PastGame { game: ended.game, history: ended.history, seated: @members })
     @play = none
     @members.retain(member => member.presence is :connected(_))
   }

@@ -5,6 +5,10 @@ import ./game { Ending, Game, max_turns }
 import ./picture { draw }
 import ./turn { Outcome, resolve }
 
+// The report of each turn that has been resolved, oldest first. They're frozen because a room is
+// copied whenever it changes.
+pub type History = List<Frozen<Text>>
+
 pub fn start_notice(wait: Duration) -> Text {
   seconds = wait.ms().ceil_div(1000)
   unit = if seconds == 1 { "second" } else { "seconds" }
@@ -13,16 +17,42 @@ pub fn start_notice(wait: Duration) -> Text {
 
 // The whole game, as one player sees it.
 pub fn overview(game: Game, seat: Seat, time_left: Duration) -> Text {
-  "\n== Turn {game.turn} of {max_turns} ==\n{draw(game.bucket)}\n{scoreboard(game, seat)}\n"
-    + prompt(game, seat, time_left)
+  board(game, seat) + prompt(game, seat, time_left)
 }
 
-pub fn results(outcome: Outcome) -> Text {
+// A game that's over, as one of its players sees it later.
+pub fn last_overview(game: Game, seat: Seat, is_in_room: Bool) -> Text {
+  :over(ending) = game.phase else panic("the game is over")
+  board(game, seat) + game_over(game, ending, is_in_room)
+}
+
+fn board(game: Game, seat: Seat) -> Text {
+  "\n== Turn {game.turn} of {max_turns} ==\n{draw(game.bucket)}\n{scoreboard(game, seat)}\n"
+}
+
+// What the room is told of a turn.
+pub fn report(outcome: Outcome) -> Text {
   proved require outcome.is_coherent()
   claim never panics
   claim terminates
 
-  "\n== Results ==\n{story(outcome).join("\n")}"
+  story(outcome).join("\n")
+}
+
+pub fn results(lines: Str) -> Text {
+  claim never panics
+  claim terminates
+
+  "\n== Results ==\n{lines}"
+}
+
+pub fn past_results(history: History) -> Text {
+  var text = ""
+  for index, lines in history {
+    text.add("\n== Results of turn {index + 1} ==\n{lines.value}\n")
+  }
+
+  text
 }
 
 pub fn preview(game: Game, seat: Seat) -> Text {
@@ -61,8 +91,13 @@ fn prompt(game: Game, seat: Seat, time_left: Duration) -> Text {
     :bargaining => "BARGAIN ({seconds}s): tell NAME MESSAGE, or say MESSAGE. Then type: ready"
     :ordering => "ORDERS ({seconds}s): CRAB climb left|right|up, CRAB brace|pull OTHER, CRAB grip\n"
       + "{own_orders(game, seat)} To seal them, type: done"
-    :over(ending) => "GAME OVER: {reason(ending)}. {verdict(game)} To play again, type: ready"
+    :over(ending) => game_over(game, ending, is_in_room: true)
   }
+}
+
+fn game_over(game: Game, ending: Ending, is_in_room: Bool) -> Text {
+  next = if is_in_room { "ready" } else { "join NAME [ROOM]" }
+  "GAME OVER: {reason(ending)}. {verdict(game)} To play again, type: {next}"
 }
 
 pub fn own_orders(game: Game, seat: Seat) -> Text {

@@ -13,16 +13,13 @@ pub type Event =
   | check_deadline
   | check_wait
 
-type Answer = accepted | replaced(ClientId) | refused(Refusal) | no_such_seat
+type Answer = accepted | rejoined(Arrival) | refused(Refusal) | no_such_seat
 
 inline fn Room.answer(edit self, event: Event, now: MonotonicTime, edit post: Mail) -> Answer {
   {
     match event {
       :join(name, key, client) => @join(name, key, client, edit post)
-      :rejoin(name, key, client) => if @rejoin(name, key, client, now, edit post)
-          is some(previous) {
-        return :replaced(previous)
-      }
+      :rejoin(name, key, client) => return :rejoined(@rejoin(name, key, client, now, edit post))
       :lose_connection(name) => @lose_connection(name, now, edit post)
       :leave(name) => @leave(name, now, edit post)
       :act(name, action) => @act(name, action, now, edit post)

@@ -114,10 +114,11 @@ fn State.join(edit self, edit tx: Tx, client: ClientId, member: Membership) {
 
 fn State.rejoin(edit self, edit tx: Tx, client: ClientId, member: Membership, key: Str) {
   if not @rooms.has(member.room) { fail NoSuchSeat {} }
-  previous = @change_room(edit tx, member.room, (room, now, post) => {
+  arrival = @change_room(edit tx, member.room, (room, now, post) => {
     room.rejoin(member.name, key, client, now, edit post)
   })
 
+  :in_room(previous) = arrival else return
   @clients.at_to_edit(client).membership = member
   if previous is some(replaced) {
     @dismiss(edit tx, replaced, "! You've rejoined from elsewhere.")
