@@ -1,11 +1,7 @@
 # Notes
 
 ## Open questions
-- SPEC.md gives no numbers, and doesn't say how strong each order is, when a tower falls or when a game ends. src/rules.txt, which README.md links to, has what was decided. It was balanced with simple bots and not with people. They got one crab out of a three-player bucket in a typical game if two were allied, and usually none otherwise. Is that hard enough, or too hard?
-- Should a game outlast a restart of the server? SPEC.md doesn't ask for it, so games are kept in memory only.
-- Should one address have a limit on rooms? Today one machine can start and drop 100,000 games in under a minute, and then nobody can open a room until those close two minutes later. A limit would also hit players who share an address.
-- Should a brace fail when its helper drops out of reach? Today it fails only if the helper itself is pulled loose, so pulling the crab from under a helper leaves the tower braced from two levels away.
-- Should the server be played over the open Internet? Connections aren't encrypted, so anyone on the path can read orders, private messages and keys.
+None.
 
 ## What must always hold
 1. After every turn, each crab in the bucket rests on the floor or on a supported crab, one to a space.

@@ -23,7 +23,9 @@ Use `--listen :4000` to let other machines in. `--bargain-time 3m` and `--order-
 longest that each phase lasts. `--ready-time 1m` sets how long three or more ready players wait for
 the rest of the room, before the game starts without them. Those are the defaults.
 
-Games are kept in memory, so a restart ends them, and connections aren't encrypted.
+Games are kept in memory, so a restart ends them. The server is meant for a trusted network or a
+tunnel, for two reasons. Connections aren't encrypted, so anyone on the path can read orders, private
+messages and keys. And there's no limit on one address's rooms, so one machine can take them all.
 
 Each player connects with any line-by-line client, such as `nc 127.0.0.1 4000`. Once ann, bob and cy
 have joined, a turn for whoever has the A crabs goes like this:

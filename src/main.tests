@@ -709,7 +709,9 @@ test "help and the rules can be read before joining" with scenarios {
   with_server(() => {
     expect send("ann", "hello").ends_with("! That isn't a command. For a list, type: help\n")
     expect send("ann", "help").starts_with("== Commands ==\n")
-    expect send("ann", "rules").starts_with("== Rules ==\n")
+    rules = send("ann", "rules")
+    expect rules.starts_with("== Rules ==\n")
+    expect rules.contains("neighbors are judged by where the crabs stood when the turn began")
   })
 }
 

@@ -9,9 +9,12 @@ bargains, and then secretly gives each of their crabs one order:
   brace CRAB   Give a neighbor 1 more strength and hold, and steady it.
   pull CRAB    Pull at a neighbor, with a force of 1.
 
-Neighbors touch, even at a corner. A crab's STRENGTH is 1, and its HOLD is 1 if
-it grips, or else 0. A crab with another on its back is PINNED: it can't pull,
-or climb left or right. All orders are resolved together:
+Neighbors touch, even at a corner. A brace holds if its helper only drops, since
+neighbors are judged by where the crabs stood when the turn began.
+
+A crab's STRENGTH is 1, and its HOLD is 1 if it grips, or else 0. A crab with
+another on its back is PINNED: it can't pull, or climb left or right. All orders
+are resolved together:
 
 1. PULLS. Pulls from opposite sides cancel, and so do those of two crabs on each
    other. If what's left is more than a crab's hold, it's pulled loose. Its

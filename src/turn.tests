@@ -59,6 +59,12 @@ test "a crab on level 3 buckles when its helper is pulled away" {
   expect "{betrayed.falls.map(fall => fall.crab)}" == "[C2, A2, A1]"
 }
 
+test "a brace holds when its helper only drops" {
+  piles = "A1 B2 C3 A3 | B1 C2 | C1 | A2 B3"
+  expect after(piles, "A1 brace B2, B1 brace B2, C2 brace C3, C1 pull B1")
+    == heap("A1 B2 C3 A3 | C2 | C1 B1 | A2 B3")
+}
+
 test "a tower needs its braces every turn, starting with the one in which it's built" {
   expect after("B1 | A1 A2 A3 |", "") == heap("B1 A3 | A1 | A2")
   expect after("B1 B2 | A1 A2 |", "B2 climb right") == heap("B1 B2 | A1 | A2")
