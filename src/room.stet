@@ -282,6 +282,8 @@ fn Room.advance_if_all_finished(edit self, now: MonotonicTime, edit post: Mail) 
 }
 
 fn Room.start_or_wait(edit self, now: MonotonicTime, edit post: Mail) {
+  proved require @play is none
+
   if @members.count(member => member.wants_game) < min_players {
     if @wait is not none {
       @announce("Too few are ready, so the start is off.", edit post)

@@ -48,7 +48,7 @@ spec fn Room.is_client_of(self, name: Str, client: ClientId) -> Bool {
 spec fn Room.is_same_but_for(self, other: Room, seat: Seat) -> Bool {
   identical(self, Room { ..other, play: @play }) and match (@play, other.play) {
     (some(one), some(two)) =>
-      one.countdown == two.countdown and one.game.is_same_but_for(two.game, seat)
+      identical(one, Play { ..two, game: one.game }) and one.game.is_same_but_for(two.game, seat)
     (none, none) => true
     else => false
   }
