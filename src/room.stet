@@ -1,5 +1,5 @@
 // A room, where a group gathers and plays one game after another.
-part secrecy
+part secrecy, starts
 
 import random
 import sha256
@@ -72,7 +72,11 @@ pub type Room {
 }
   claim @play is none or (@wait is none and @last_game is none)
 
-pub fn Room.new(pace: Pace) -> Room { Room { pace } }
+pub fn Room.new(pace: Pace) -> Room {
+  claim result.waits_when_three_are_ready()
+
+  Room { pace }
+}
 
 pub fn Room.is_deserted(self) -> Bool { @members.all(member => member.presence is :away) }
 
