@@ -1,5 +1,5 @@
 // A room, where a group gathers and plays one game after another.
-part secrecy, starts
+part recaps, secrecy, starts
 
 import random
 import sha256
@@ -117,6 +117,15 @@ pub fn Room.rejoin(
   // Only its key takes a seat, and so shows that seat's orders.
   claim if succeeds and result is :in_room(_) {
     any member in old @members { member.name == name and member.key == key }
+  }
+
+  // Any other key leaves the room undisturbed, and is shown nothing unless it's a past player's.
+  claim if fails { identical(self, old self) and post == old post }
+  claim if succeeds and result is :outside {
+    identical(self, old self)
+      and (every letter in post[(old post).size..] { letter.client == client })
+      and @last_game is some(past)
+      and any member in past.seated { member.name == name and member.key == key }
   }
 
   place = seat_with_key(@members, name, key)
@@ -332,6 +341,11 @@ fn Room.end_phase(edit self, now: MonotonicTime, edit post: Mail) {
 
   claim if (old self).is_taking_orders() { not @is_taking_orders() }
 
+  claim if (old self).is_taking_orders() {
+    @history().last() is some(report)
+      and tells_everyone(post, @members, screen.results(report.value))
+  }
+
   edit play = @play else panic("only a game has phases")
   if play.game.phase is :bargaining {
     play.game.open_orders()
@@ -352,6 +366,8 @@ fn Room.end_phase(edit self, now: MonotonicTime, edit post: Mail) {
 }
 
 fn Room.show_everyone(self, now: MonotonicTime, edit post: Mail) {
+  claim post.size >= (old post).size and post[..(old post).size] == old post
+
   for seat, member in @members { member.tell(@view(seat, now), edit post) }
 }
 
@@ -377,6 +393,8 @@ fn Room.announce(self, text: Str, edit post: Mail) {
 }
 
 fn letters_to(members: [Member], text: Str) -> Mail {
+  claim tells_everyone(result, members, text)
+
   var post: Mail = []
   for member in members { member.tell(text, edit post) }
   post
