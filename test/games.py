@@ -20,7 +20,8 @@ class Player:
         self.name = name
         self.reader, self.writer = await asyncio.open_connection("127.0.0.1", PORT)
         self.send(f"join {name} {room}")
-        await self.read_until("If you're cut off")
+        greeting = await self.read_until("If you're cut off")
+        self.rejoin = greeting.split("in a game: ")[1].strip()
         return self
 
     def send(self, line):
@@ -63,6 +64,19 @@ def send_random_orders(player, seat, spaces, rng):
                 player.send(f"{crab} climb {rng.choice(['left', 'right', 'up'])}")
 
 
+async def check_recap(player, reports, last_screen):
+    """Has a player leave after the game, and then look back at it from a new connection."""
+    await all_send([player], "quit", "Goodbye.")
+    player.writer.close()
+    player.reader, player.writer = await asyncio.open_connection("127.0.0.1", PORT)
+    await player.read_until("Type rules")
+
+    (shown,) = await all_send([player], player.rejoin, "GAME OVER")
+    results = "".join(f"== Results of turn {i + 1} =={lines}" for i, lines in enumerate(reports))
+    ending = last_screen[last_screen.index("== Turn"):].replace("ready", "join NAME [ROOM]")
+    assert shown == f"\n{results}{ending}", shown
+
+
 async def play(room):
     """Plays one game, and returns how many crabs escaped."""
     rng = random.Random(room)
@@ -70,6 +84,7 @@ async def play(room):
     players = [await Player().join(f"p{i:015}", f"r{room:015}") for i in range(size)]
     scores = dict.fromkeys("ABCDEFG"[:size], 0)
     inside = [seat + number for seat in scores for number in "123"]
+    reports = []
     screens = await all_send(players, "ready", "BARGAIN")
     players.sort(key=lambda player: screens[0].rindex(player.name))
 
@@ -82,6 +97,7 @@ async def play(room):
             send_random_orders(player, seat, read_picture(screens[0]), rng)
         screens = await all_send(players, "done", "BARGAIN", "GAME OVER")
         (results,) = {screen.split("== Results ==")[1].replace(" (you)", "") for screen in screens}
+        reports.append(results.split("== Turn")[0])
 
         for crab, under in re.findall(r"(\w\d) ESCAPES .*standing on (.*)", results):
             inside.remove(crab)
@@ -95,6 +111,7 @@ async def play(room):
         shown = re.findall(r"^  ([A-G]) \w+: (\d+) point", results, re.M)
         assert {seat: int(points) for seat, points in shown} == scores, results
 
+    await check_recap(players[1], reports, screens[1])
     players[0].send("x" * (MAX_LINE + 1))
     await players[0].read_until("! That line is too long.")
     await all_send(players, "quit", "Goodbye.")
