@@ -321,6 +321,11 @@ fn have_all_finished(members: [Member], players: [Player]) -> Bool {
 
 // The seats aren't quite alike, so they're drawn by lot.
 fn Room.start_game(edit self, now: MonotonicTime, edit post: Mail) {
+  claim @has_game()
+  claim every was in old @members {
+    any member in @members { member.name == was.name }
+  }
+
   var rng = random.new(u64(Random.below(Int.max_value())))
   rng.shuffle(edit @members)
   for edit member in @members { member.wants_game = false }

@@ -97,6 +97,7 @@ pub fn orders_stay_secret(
   // The search is too long unless it takes one kind of event at a time.
   proof {
     prove if event is :join(_, _, _) { is_kept }
+    prove if event is :rejoin(_, _, _) { first == second }
     prove if event is :rejoin(_, _, _) { is_kept }
     prove if event is :lose_connection(_) { is_kept }
     prove if event is :leave(_) { is_kept }

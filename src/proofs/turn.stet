@@ -149,6 +149,7 @@ proof fn escape_was_earned(stages: Stages, pile: Int, escape: Escape) {
     under.has(crab) == (forces.bucket.pile_of(crab) == pile and crab != escape.crab)
   }
 
+  // No crab is stood on twice.
   prove every crab: Crab { under.count_of(crab) <= 1 }
 
   // A player has only two other crabs.
