@@ -1,7 +1,9 @@
 # Notes
 
 ## Open questions
-None.
+- Should someone who joins or rejoins during the wait be told how long is left? The ticket only has it announced when it begins, so one who arrives in its last 20 seconds is left out with no warning.
+- Should a client that can't keep up with the talk lose talk, and not its connection? Today it's disconnected, and then isn't ready any more, so rule 9 doesn't help it. Four idle members can send it 40 KB a second.
+- Should a room stay open for a while if its game ends with nobody connected? Today it closes at once, so those players can't learn who won.
 
 ## What must always hold
 1. After every turn, each crab in the bucket rests on the floor or on a supported crab, one to a space.

@@ -87,9 +87,26 @@ public or private, isn't kept or shown again.
 - During a game, a seat passes to another connection only by `rejoin` with that seat's name and key.
   That the right key always works is only tested.
 
-The claims on orders and secrets say nothing of a call that panics, or of how long a reply takes.
-Those on secrets cover the events that src/secrecy.stet lists. That the timer does nothing else to a
-room is only tested.
+**Starting a game:**
+
+- A wait runs just while three or more members are ready and have no game. It's given its full
+  length, and nothing that anyone does moves its deadline. Once that has passed, the next check of the
+  wait starts the game. That the timer makes that check is only tested.
+- A game's players are exactly those who typed `ready`, and haven't since left or lost their
+  connection. That the server keeps them connected while they wait is only tested.
+
+**Past turns:**
+
+- A game's history starts empty, and each turn adds the very report that everyone connected was sent.
+  Nothing else changes it until the next game starts, so it holds no talk and no open orders. That
+  `rejoin` shows all of it, in order, is only tested.
+- A `rejoin` without a member's name and key changes nothing in the room, and sends its members
+  nothing. It's shown nothing unless its name and key were kept with the last game, and never during
+  a game. That those kept are that game's players' is only tested.
+
+The claims on orders, secrets, starts and past turns say nothing of a call that panics, or of how long
+a reply takes. The last three cover the events that src/secrecy.stet lists. That the timer does nothing
+else to a room is only tested.
 
 ## What's only tested
 
@@ -101,6 +118,7 @@ room is only tested.
 
 src/model.tests compares whole turns with a plain model of the rules, in random games and among tall
 piles. src/state.tests runs two servers that differ only in one player's orders and private messages,
-and compares what the others are sent. Other tests use examples, games played in a mirror, and the
-real server on a simulated network. test/games.py plays forty games at once on the built server, and
-checks the crabs and the scores from what the players are shown.
+and compares what the others are sent. It also has players come and go at random, and checks when each
+game starts, who's in it and what each `rejoin` shows. Other tests use examples, games played in a
+mirror, and the real server on a simulated network. test/games.py plays forty games at once on the
+built server, and checks the crabs, the scores and the past results from what the players are shown.
