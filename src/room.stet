@@ -32,7 +32,7 @@ fn Countdown.warn_if_due(edit self, members: [Member], now: MonotonicTime, edit 
   post += letters_to(members, "{warning_time.seconds()} seconds left.")
 }
 
-// A game in progress, and the time that's left in its phase.
+// A game in progress, the time that's left in its phase, and what's been told of its turns.
 type Play { game: Game, countdown: Countdown, history: History = [] }
 
 // A game that's over, and the members who had its seats, wherever they are now.

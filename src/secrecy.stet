@@ -77,6 +77,7 @@ pub fn orders_stay_secret(
   proof {
     unfold Room.act
     unfold Room.check_deadline
+    unfold Room.check_wait
     unfold Room.join
     unfold Room.leave
     unfold Room.lose_connection

@@ -52,11 +52,12 @@ spec fn Room.has_player(self, name: Str) -> Bool {
   any member in @members { member.name == name and (@has_game() or member.wants_game) }
 }
 
-// Up to and including the start, only a member's own `ready` puts them among the players, and only
-// their own going takes them out.
+// Up to and including the start, a member's own `ready` puts them among the players, and nothing
+// else does. Only their own going takes them out.
 pub fn just_the_ready_are_seated(edit room: Room, name: Text, event: Event, now: MonotonicTime)
     fails nothing {
   proved require not room.has_game()
+  claim if event == :act(name, :ready) { room.has_player(name) }
   claim if room.has_player(name) { (old room).has_player(name) or event == :act(name, :ready) }
   claim if (old room).has_player(name) {
     room.has_player(name) or event == :leave(name) or event == :lose_connection(name)
