@@ -89,7 +89,14 @@ pub fn Room.is_counting_on(self, name: Str) -> Bool {
 
 pub fn Room.has_member(self, name: Str) -> Bool { @find(name) is not none }
 
-pub fn Room.join(edit self, name: Str, key: Str, client: ClientId, edit post: Mail) {
+pub fn Room.join(
+  edit self,
+  name: Str,
+  key: Str,
+  client: ClientId,
+  now: MonotonicTime,
+  edit post: Mail,
+) {
   if @play is not none {
     fail Refusal("That room is in the middle of a game. Try another.")
   }
@@ -103,6 +110,8 @@ pub fn Room.join(edit self, name: Str, key: Str, client: ClientId, edit post: Ma
     "A game starts when {min_players} to {max_players} players have all typed: ready",
     edit post,
   )
+
+  @tell_of_wait(@seat_of(name), now, edit post)
 }
 
 // A player of the last game who has since lost their place is shown that game, and stays outside.
@@ -140,7 +149,15 @@ pub fn Room.rejoin(
   if recap is some(text) { @members[seat].tell(text, edit post) }
   so_far = if @play is some(play) { screen.past_results(play.history) } else { "" }
   @members[seat].tell(so_far + @view(seat, now), edit post)
+  @tell_of_wait(seat, now, edit post)
   :in_room(if previous is :connected(replaced) { replaced } else { none })
+}
+
+fn Room.tell_of_wait(self, seat: Seat, now: MonotonicTime, edit post: Mail) {
+  wait = @wait else return
+
+  // A wait can outlast its deadline until the timer's next tick.
+  @members[seat].tell(screen.start_notice(max(wait.deadline - now, 1s)), edit post)
 }
 
 pub fn Room.lose_connection(edit self, name: Str, now: MonotonicTime, edit post: Mail) {

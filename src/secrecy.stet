@@ -18,7 +18,7 @@ type Answer = accepted | rejoined(Arrival) | refused(Refusal) | no_such_seat
 inline fn Room.answer(edit self, event: Event, now: MonotonicTime, edit post: Mail) -> Answer {
   {
     match event {
-      :join(name, key, client) => @join(name, key, client, edit post)
+      :join(name, key, client) => @join(name, key, client, now, edit post)
       :rejoin(name, key, client) => return :rejoined(@rejoin(name, key, client, now, edit post))
       :lose_connection(name) => @lose_connection(name, now, edit post)
       :leave(name) => @leave(name, now, edit post)

@@ -104,8 +104,8 @@ fn State.join(edit self, edit tx: Tx, client: ClientId, member: Membership) {
   }
 
   key = codec.hex(Random.bytes(16))
-  @change_room(edit tx, member.room, (room, _, post) => {
-    room.join(member.name, key, client, edit post)
+  @change_room(edit tx, member.room, (room, now, post) => {
+    room.join(member.name, key, client, now, edit post)
   })
 
   @clients.at_to_edit(client).membership = member

@@ -195,9 +195,10 @@ type Standing = outside | idle | ready
 // Someone who comes to the usual room. `standing` is where their own lines should have left them.
 type Guest { name: Text, client: ClientId, rejoin: Text = "", standing: Standing = :outside }
 
+// Leaves the greeting in the guest's outbox.
 fn Guest.join(edit self, edit state: State, edit tx: Tx) {
   state.type_line(edit tx, @client, "join {@name}")
-  greeting = state.take_outbox(@client).text
+  greeting = state.clients.at(@client).outbox.text
   @rejoin = greeting.cut_text("in a game: ").1 else panic("there's no key")
   @standing = :idle
 }
@@ -234,6 +235,7 @@ fn State.gather(edit self, edit tx: Tx, edit guests: List<Guest>, edit rng: rand
   var seconds_left: Int? = none
   loop {
     was_left = seconds_left
+    were_in = guests.filter(guest => guest.standing is not :outside).map(guest => guest.client)
     if rng.below(3) == 0 {
       @pass_time(edit tx, 10s)
       seconds_left = seconds_left.map(seconds => seconds - 10)
@@ -245,8 +247,10 @@ fn State.gather(edit self, edit tx: Tx, edit guests: List<Guest>, edit rng: rand
     seconds_left = if has_three { seconds_left else 60 } else { none }
     starts = has_three and (seconds_left == 0 or not guests.any(guest => guest.standing is :idle))
     for edit guest in guests {
+      hears_of_wait =
+        has_three and not starts and (was_left is none or not were_in.has(guest.client))
       notices = [
-        ("The game starts in 60 seconds", was_left is none and has_three and not starts),
+        ("The game starts in ", hears_of_wait),
         ("20 seconds left.", was_left == 30 and seconds_left == 20),
         ("Too few are ready", was_left is not none and not has_three),
         ("== Turn 1 of 12 ==", starts and guest.standing is :ready),
@@ -255,6 +259,10 @@ fn State.gather(edit self, edit tx: Tx, edit guests: List<Guest>, edit rng: rand
       screen = @take_outbox(guest.client).text
       expect notices.filter(((notice, _)) => screen.contains(notice))
         == notices.filter(((_, is_due)) => is_due and guest.standing is not :outside)
+
+      if screen.cut_text("The game starts in ").1 is some(rest) {
+        expect rest.cut(' ').0.to_int() == seconds_left
+      }
 
       if starts {
         guest.standing = if guest.standing is :ready { :idle } else { :outside }
@@ -278,6 +286,36 @@ test "whatever the others do, the ready get each game on time, and nobody else i
     for _ in 0..24 { state.pass_time(edit tx, 3m) }
     for guest in guests { _ = state.take_outbox(guest.client) }
   }
+}
+
+test "whoever arrives during the wait is told, alone, how long is left" {
+  (waited, left) = each(
+    (45s, "15 seconds"),
+    (45.5s, "15 seconds"),
+    (59.9s, "1 second"),
+    (60s, "1 second"),
+    (60.9s, "1 second"),
+  )
+
+  var state = empty_state(), tx = Tx.for_test()
+  clients = ["ann", "bob", "cy", "dee"].map(name => state.enter(edit tx, name, "beach"))
+  for client in clients[..3] { state.type_line(edit tx, client, "ready") }
+  for client in clients { _ = state.take_outbox(client) }
+  _ = tasks.sleep(waited)
+
+  notice = "The game starts in {left}, with those who are ready.\n"
+  roll_call = "In the room: ann (ready), bob (ready), cy (ready), dee, eve.\n"
+  (eve, eve_again) = (state.connect(edit tx), state.connect(edit tx))
+  greeting = state.ask(edit tx, eve, "join eve")
+  expect greeting.count(notice) == 1
+  rejoin = greeting.cut_text("in a game: ").1 else panic("there's no key")
+  expect state.ask(edit tx, eve_again, rejoin) == "eve is back.\n{roll_call}{notice}"
+  for client in clients {
+    expect state.take_outbox(client).text == "eve joined. {roll_call}eve is back.\n"
+  }
+
+  state.pass_time(edit tx, max(1m - waited, 0s))
+  expect state.take_outbox(clients[0]).text.contains("== Turn 1 of 12 ==")
 }
 
 // What a room has been told of its game, as noted by a player who never leaves.
