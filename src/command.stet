@@ -2,6 +2,7 @@
 import ./crab { Crab }
 import ./game { Submission }
 import ./orders { Direction, Order }
+import ./plan { Plan, Step }
 import ./refusal { Refusal }
 
 const max_name_size = 16
@@ -19,6 +20,7 @@ pub type Command =
 pub type Action =
   | look
   | preview
+  | try_out(Plan)
   | ready
   | submit(Submission)
   | say(message: Text)
@@ -46,6 +48,7 @@ pub fn parse(bytes: [u8]) -> Command? {
     ["tell", ..] => fail usage("tell NAME MESSAGE")
     ["look"] => :act(:look)
     ["preview"] => :act(:preview)
+    ["try", ..] => :act(:try_out(parse_plan(words[1..], "try")))
     ["ready"] => :act(:ready)
     ["done"] => :act(:submit(:done))
     else => {
@@ -55,6 +58,21 @@ pub fn parse(bytes: [u8]) -> Command? {
       :act(:submit(:order(crab, order)))
     }
   }
+}
+
+// `lead` is what comes before the orders, to show in an example.
+fn parse_plan(words: [Str], lead: Str) -> Plan {
+  var plan: Plan = []
+  for text in words.join(" ").split(',') {
+    plan.push(parse_step(text) else fail usage("{lead} A3 climb left, B2 brace C3"))
+  }
+
+  plan
+}
+
+fn parse_step(text: Str) -> Step? {
+  words = text.words().list()
+  Step { crab: try Crab.parse(try words.first()), order: try parse_order(words[1..]) }
 }
 
 fn parse_order(words: [Str]) -> Order? {

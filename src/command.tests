@@ -11,3 +11,16 @@ test "a broken order is answered with the right forms" {
     reason: "Type it like this: A1 climb left|right|up, A1 brace|pull OTHER, A1 grip",
   }
 }
+
+test "every plan reads back, with or without spaces at its commas" (first: Step, rest: Plan) {
+  plan = [first] + rest
+  text = plan.map(step => "{step.crab} {step.order}").join(each(",", ", ", " ,\t"))
+  expect parse("TRY {text}") == :act(:try_out(plan))
+}
+
+test "a broken plan is answered with an example" {
+  orders = each("", ",", "a1", "a1 grip,", ",a1 grip", "a1 grip b1 grip", "a1 grip, h1 grip")
+  expect parse("try {orders}") fails Refusal {
+    reason: "Type it like this: try A3 climb left, B2 brace C3",
+  }
+}

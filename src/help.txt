@@ -4,6 +4,8 @@
   ready                 Start a game, or finish bargaining.
   tell NAME MESSAGE     Talk to one player, in private.
   say MESSAGE           Talk to the whole room.
+  try ORDERS            See what orders for anyone's crabs would do, as in:
+                        try A3 climb left, B2 brace C3
   A1 climb left         Give crab A1 an order, or change it. The others are
                         climb right, climb up, brace B2, pull B2 and grip.
   preview               See what your orders do if every other crab grips.

@@ -7,6 +7,7 @@ import ./command { Action }
 import ./crab { Seat, max_players, min_players }
 import ./game { Game, Player }
 import ./mail { ClientId, Letter, Mail }
+import ./plan { checked_orders }
 import ./refusal { Refusal }
 import ./screen { History }
 
@@ -59,6 +60,8 @@ fn seat_with_key(members: [Member], name: Str, key: Str) -> Int? {
 }
 
 pub data NoSuchSeat {}
+
+fn no_game() -> Refusal { Refusal("The game hasn't started.") }
 
 // Where a `rejoin` leaves its client. `replaced` had the seat until now, and is still connected.
 pub type Arrival = in_room(replaced: ClientId?) | outside
@@ -191,8 +194,13 @@ pub fn Room.act(edit self, name: Str, action: Action, now: MonotonicTime, edit p
   match action {
     :look => @members[seat].tell(@view(seat, now), edit post)
     :preview => {
-      play = @play else fail Refusal("The game hasn't started.")
+      play = @play else fail no_game()
       @members[seat].tell(screen.preview(play.game, seat), edit post)
+    }
+    :try_out(plan) => {
+      play = @play else fail no_game()
+      orders = checked_orders(play.game.bucket, plan)
+      @members[seat].tell(screen.forecast(play.game.bucket, orders), edit post)
     }
     :ready => {
       @mark_ready(seat, edit post)
@@ -204,7 +212,7 @@ pub fn Room.act(edit self, name: Str, action: Action, now: MonotonicTime, edit p
     }
     :tell(receiver, message) => @whisper(name, receiver, message, edit post)
     :submit(submission) => {
-      edit play = @play else fail Refusal("The game hasn't started.")
+      edit play = @play else fail no_game()
       play.game.submit(seat, submission)
       match submission {
         :order(_, _) => @members[seat].tell(screen.own_orders(play.game, seat), edit post)

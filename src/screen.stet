@@ -1,7 +1,9 @@
 // What players are shown of a game.
+import ./bucket { Bucket }
 import ./crab { Seat, seat_letter }
 import ./explain { listed, story }
 import ./game { Ending, Game, max_turns }
+import ./orders { Orders }
 import ./picture { draw }
 import ./turn { Outcome, resolve }
 
@@ -59,7 +61,16 @@ pub fn preview(game: Game, seat: Seat) -> Text {
   claim never panics
   claim terminates
 
-  outcome = resolve(game.bucket, game.orders_from(seat))
+  forecast(game.bucket, game.orders_from(seat))
+}
+
+// What would come of just these orders.
+pub fn forecast(bucket: Bucket, orders: Orders) -> Text {
+  proved require bucket.is_sound() and orders.suit(bucket)
+  claim never panics
+  claim terminates
+
+  outcome = resolve(bucket, orders)
   "\n== If every other crab grips ==\n{story(outcome).join("\n")}\n{draw(outcome.bucket)}"
 }
 
