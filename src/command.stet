@@ -25,6 +25,12 @@ pub type Action =
   | submit(Submission)
   | say(message: Text)
   | tell(name: Text, message: Text)
+  | negotiate(Dealing)
+
+pub type Dealing =
+  | offer(title: Text, plan: Plan)
+  | accept(proposer: Text, title: Text)
+  | decline(proposer: Text, title: Text)
 
 // Returns none for a blank line.
 pub fn parse(bytes: [u8]) -> Command? {
@@ -49,6 +55,14 @@ pub fn parse(bytes: [u8]) -> Command? {
     ["look"] => :act(:look)
     ["preview"] => :act(:preview)
     ["try", ..] => :act(:try_out(parse_plan(words[1..], "try")))
+    ["offer", title, ..] => {
+      plan = parse_plan(words[2..], "offer TITLE")
+      :act(:negotiate(:offer(parse_name(title, "title"), plan)))
+    }
+    ["offer"] => fail usage("offer TITLE ORDERS")
+    ["accept", name, title] => :act(:negotiate(:accept(name, title)))
+    ["decline", name, title] => :act(:negotiate(:decline(name, title)))
+    ["accept", ..] | ["decline", ..] => fail usage("{words[0]} NAME TITLE")
     ["ready"] => :act(:ready)
     ["done"] => :act(:submit(:done))
     else => {
@@ -102,9 +116,9 @@ fn parse_message(text: Str) -> Text {
 fn usage(form: Str) -> Refusal { Refusal("Type it like this: {form}") }
 
 // Others see a name, so it mustn't be able to pass for a message or for another name.
-fn parse_name(word: Str) -> Text {
+fn parse_name(word: Str, noun: Str = "name") -> Text {
   if word.size > max_name_size or not word.bytes.all(byte => byte.is_letter() or byte.is_digit()) {
-    fail Refusal("A name is up to {max_name_size} letters (a to z) and digits.")
+    fail Refusal("A {noun} is up to {max_name_size} letters (a to z) and digits.")
   }
 
   word

@@ -24,3 +24,12 @@ test "a broken plan is answered with an example" {
     reason: "Type it like this: try A3 climb left, B2 brace C3",
   }
 }
+
+test "a title is spelled as a name is" {
+  plan: Plan = [Step { crab: Crab { owner: 1, index: 1 }, order: :grip }]
+  title = each("B2", "Sixteen7890abcde")
+  expect parse("offer {title} b2 grip") == :act(:negotiate(:offer(title.lower_ascii(), plan)))
+  expect parse("offer {each("a:b", "é", "x".repeat(17))} b2 grip") fails Refusal {
+    reason: "A title is up to 16 letters (a to z) and digits.",
+  }
+}

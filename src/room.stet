@@ -3,8 +3,10 @@ part recaps, secrecy, starts
 
 import random
 import sha256
-import ./command { Action }
+import ./command { Action, Dealing }
 import ./crab { Seat, max_players, min_players }
+import ./deal { Deal, Deals, no_such_offer }
+import ./deal_lines
 import ./game { Game, Player }
 import ./mail { ClientId, Letter, Mail }
 import ./plan { checked_orders }
@@ -33,8 +35,9 @@ fn Countdown.warn_if_due(edit self, members: [Member], now: MonotonicTime, edit 
   post += letters_to(members, "{warning_time.seconds()} seconds left.")
 }
 
-// A game in progress, the time that's left in its phase, and what's been told of its turns.
-type Play { game: Game, countdown: Countdown, history: History = [] }
+// A game in progress, the time that's left in its phase, this turn's deals, and what's been told of
+// the turns before.
+type Play { game: Game, countdown: Countdown, deals: Deals = Deals(), history: History = [] }
 
 // A game that's over, and the members who had its seats, wherever they are now.
 type PastGame { game: Game, history: History, seated: List<Member> }
@@ -211,6 +214,7 @@ pub fn Room.act(edit self, name: Str, action: Action, now: MonotonicTime, edit p
       @announce("[{name}] {message}", edit post)
     }
     :tell(receiver, message) => @whisper(name, receiver, message, edit post)
+    :negotiate(dealing) => @negotiate(seat, dealing, edit post)
     :submit(submission) => {
       edit play = @play else fail no_game()
       play.game.submit(seat, submission)
@@ -284,6 +288,29 @@ fn Room.whisper(self, sender: Str, receiver: Str, message: Str, edit post: Mail)
 
   @members[seat].tell("[{sender} to you] {message}", edit post)
   @members[@seat_of(sender)].tell("[to {receiver}] {message}", edit post)
+}
+
+fn Room.negotiate(edit self, seat: Seat, dealing: Dealing, edit post: Mail) {
+  edit play = @play else fail no_game()
+  deal = apply_dealing(edit play.deals, play.game, seat, dealing)
+  status = deal_lines.status(deal, play.game.players)
+  for party in deal.parties() { @members[party].tell(status, edit post) }
+}
+
+fn apply_dealing(edit deals: Deals, game: Game, seat: Seat, dealing: Dealing) -> Deal {
+  if game.phase is not :bargaining { fail Refusal("Deals are made only during bargaining.") }
+  match dealing {
+    :offer(title, plan) => {
+      _ = checked_orders(game.bucket, plan)
+      deals.offer(seat, title, plan)
+    }
+    :accept(name, title) => deals.accept(seat, proposer_named(game.players, name), title)
+    :decline(name, title) => deals.decline(seat, proposer_named(game.players, name), title)
+  }
+}
+
+fn proposer_named(players: [Player], name: Str) -> Seat {
+  players.find_where(player => player.name == name) else fail no_such_offer()
 }
 
 fn Room.check_talk_is_open(self) {
@@ -383,6 +410,7 @@ fn Room.end_phase(edit self, now: MonotonicTime, edit post: Mail) {
   } else {
     report = screen.report(play.game.resolve_turn())
     play.history.push(Frozen.of(report))
+    play.deals = Deals()
     play.countdown = Countdown(now, @pace.bargain_time)
     @announce(screen.results(report), edit post)
   }

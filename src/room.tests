@@ -96,8 +96,85 @@ fn Scene.time_out(edit self, phases: Int = 1) {
   }
 }
 
-test "plans need a game" {
+test "plans and deals need a game" {
   var scene = Scene()
   scene.time_out(24)
-  expect scene.ask(ann, "try A1 grip") == "! The game hasn't started."
+  for line in ["try A1 grip", "offer x B1 grip", "accept bob x", "decline bob x"] {
+    expect scene.ask(ann, line) == "! The game hasn't started."
+  }
+}
+
+// Sends a line, and returns what ann, bob and cy each get.
+fn Scene.heard(edit self, seat: Seat, line: Str) -> List<Text> {
+  @post.clear()
+  @send(seat, line)
+  [ann, bob, cy].map(reader => @receive(reader))
+}
+
+const tower_offer = "offer Tower B2 brace C3, A3 climb left"
+const tower_open = "Deal ann tower: A3 climb left, B2 brace C3. Waiting for bob."
+const tower_agreed = "Deal ann tower: A3 climb left, B2 brace C3. Agreed."
+const no_offer = "! You have no such offer."
+
+test "a deal is agreed between its parties, even after ready, and nobody else hears of it" {
+  var scene = Scene()
+  expect scene.heard(ann, tower_offer) == [tower_open, tower_open, ""]
+  for deal in ["ann tower", "ann moon", "dee tower", "a:b c:d"] {
+    for verb in ["accept", "decline"] { expect scene.ask(cy, "{verb} {deal}") == no_offer }
+  }
+
+  scene.send(bob, "ready")
+  expect scene.heard(bob, "accept Ann TOWER") == [tower_agreed, tower_agreed, ""]
+  expect scene.ask(bob, "decline ann tower") == "! An agreed deal can't be declined."
+  expect scene.ask(cy, "decline ann tower") == no_offer
+}
+
+fn to_all(line: Str) -> List<Text> { [line, line, line] }
+
+test "each party accepts once, and any of them may decline until all have" {
+  var scene = Scene()
+  calm = "Deal ann calm: B3 grip, C3 grip."
+  expect scene.heard(ann, "offer calm C3 grip, B3 grip") == to_all("{calm} Waiting for bob and cy.")
+  expect scene.heard(bob, "accept ann calm") == to_all("{calm} Waiting for cy.")
+  for seat in [ann, bob] {
+    expect scene.ask(seat, "accept ann calm") == "! You've already accepted that deal."
+  }
+
+  party = each(ann, bob, cy)
+  expect scene.heard(party, "decline ann calm")
+    == to_all("Deal ann calm: declined by {names[party]}.")
+  for verb in ["accept", "decline"] { expect scene.ask(cy, "{verb} ann calm") == no_offer }
+  expect scene.ask(ann, "offer calm B3 climb right")
+    == "! You've already used that title this turn."
+}
+
+test "each player has five offers a turn, which count if declined but not if refused" {
+  var scene = Scene()
+  for (line, reason) in [
+    (
+      "offer x B2 grip, A1 climb right",
+      "A1 is pinned under B2, so it can only grip, brace or climb up.",
+    ),
+    ("offer x A3 climb left", "A deal needs an order for another player's crab."),
+    ("offer x A3 brace B3", "A deal needs an order for another player's crab."),
+    ("offer x B2 grip, B2 grip", "B2 is named twice."),
+    ("offer x D1 grip", "D1 isn't in the bucket."),
+    ("offer x", "Type it like this: offer TITLE A3 climb left, B2 brace C3"),
+    ("offer", "Type it like this: offer TITLE ORDERS"),
+    ("decline x", "Type it like this: decline NAME TITLE"),
+  ] {
+    expect scene.ask(ann, line) == "! {reason}"
+  }
+
+  for title in ["v", "w", "x", "y", "z"] {
+    expect scene.heard(ann, "offer {title} B1 grip")[bob]
+      == "Deal ann {title}: B1 grip. Waiting for bob."
+  }
+
+  scene.send(ann, "decline ann x")
+  expect scene.ask(ann, "offer sixth C1 grip") == "! You've already made 5 offers this turn."
+  expect scene.heard(bob, "offer x A1 grip")[ann] == "Deal bob x: A1 grip. Waiting for ann."
+
+  scene.time_out(2)
+  expect scene.heard(ann, "offer x C1 grip")[cy] == "Deal ann x: C1 grip. Waiting for cy."
 }

@@ -1,0 +1,17 @@
+// Puts deals into words, for their parties.
+import ./deal { Deal }
+import ./explain { listed }
+import ./game { Player }
+
+pub fn status(deal: Deal, players: [Player]) -> Text {
+  terms = deal.terms.map(term => "{term.crab} {term.order}").join(", ")
+  heading(deal, players) + match deal.standing {
+    :open => "{terms}. Waiting for {listed(deal.waiting_for().map(seat => players[seat].name))}."
+    :agreed => "{terms}. Agreed."
+    :declined(party) => "declined by {players[party].name}."
+  }
+}
+
+fn heading(deal: Deal, players: [Player]) -> Text {
+  "Deal {players[deal.proposer].name} {deal.title}: "
+}
