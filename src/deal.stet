@@ -6,7 +6,7 @@ import ./refusal { Refusal }
 
 const max_offers = 5
 
-pub type Standing = open | agreed | declined(party: Seat)
+pub type Standing = open | agreed | declined(party: Seat) | lapsed
 
 pub type Deal {
   pub readonly proposer: Seat,
@@ -15,6 +15,8 @@ pub type Deal {
   pub readonly accepted_by: List<Seat>,
   pub readonly standing: Standing = :open,
 }
+
+pub fn Deal.is_live(self) -> Bool { @standing is :open | :agreed }
 
 pub fn Deal.has_party(self, seat: Int) -> Bool {
   seat == @proposer or @terms.any(term => term.crab.owner == seat)
@@ -26,10 +28,15 @@ pub fn Deal.parties(self) -> List<Int> {
 
 pub fn Deal.waiting_for(self) -> List<Int> { @parties().filter(seat => not @accepted_by.has(seat)) }
 
-// One turn's offers, in the order made, including those that have ended.
+// One turn's offers, in the order made, including those that have ended. The list is private, and
+// other modules can only ask for one player's at a time.
 pub type Deals { offers: List<Deal> = [] }
 
 pub fn Deals.new() -> Deals { Deals {} }
+
+pub fn Deals.involving(self, seat: Seat) -> List<Deal> {
+  @offers.filter(deal => deal.has_party(seat))
+}
 
 // This, `accept` and `decline` return the deal as it now stands, for its parties to be told.
 pub fn Deals.offer(edit self, proposer: Seat, title: Str, plan: [Step]) -> Deal {
@@ -71,13 +78,16 @@ pub fn Deals.decline(edit self, seat: Seat, proposer: Seat, title: Str) -> Deal 
   deal
 }
 
+pub fn Deals.lapse(edit self) {
+  for edit deal in @offers {
+    if deal.standing is :open { deal.standing = :lapsed }
+  }
+}
+
 // Other players' deals are passed over, so that a refusal can't give them away.
 fn Deals.find(self, seat: Seat, proposer: Seat, title: Str) -> Int? {
   @offers.find_where(deal => {
-    deal.has_party(seat)
-      and deal.standing is :open | :agreed
-      and deal.proposer == proposer
-      and deal.title == title
+    deal.has_party(seat) and deal.is_live() and deal.proposer == proposer and deal.title == title
   })
 }
 

@@ -9,7 +9,21 @@ pub fn status(deal: Deal, players: [Player]) -> Text {
     :open => "{terms}. Waiting for {listed(deal.waiting_for().map(seat => players[seat].name))}."
     :agreed => "{terms}. Agreed."
     :declined(party) => "declined by {players[party].name}."
+    :lapsed => "lapsed."
   }
+}
+
+// The open and agreed deals among these, a line each.
+pub fn live(deals: [Deal], players: [Player]) -> Text {
+  statuses(deals.filter(deal => deal.is_live()), players)
+}
+
+pub fn lapsed(deals: [Deal], players: [Player]) -> Text {
+  statuses(deals.filter(deal => deal.standing is :lapsed), players)
+}
+
+fn statuses(deals: [Deal], players: [Player]) -> Text {
+  deals.map(deal => "{status(deal, players)}\n").join("")
 }
 
 fn heading(deal: Deal, players: [Player]) -> Text {

@@ -13,6 +13,6 @@
                         climb right, climb up, brace B2, pull B2 and grip.
   preview               See what your orders do if every other crab grips.
   done                  Seal your orders.
-  look                  See the bucket, the scores and your orders.
+  look                  See the bucket, the scores, your deals and your orders.
   rejoin NAME ROOM KEY  Take your seat back after you've been cut off.
   quit                  Leave.

@@ -39,6 +39,11 @@ fn Countdown.warn_if_due(edit self, members: [Member], now: MonotonicTime, edit 
 // the turns before.
 type Play { game: Game, countdown: Countdown, deals: Deals = Deals(), history: History = [] }
 
+// What became of a player's deals as this phase began.
+fn Play.deal_news(self, seat: Seat) -> Text {
+  deal_lines.lapsed(@deals.involving(seat), @game.players)
+}
+
 // A game that's over, and the members who had its seats, wherever they are now.
 type PastGame { game: Game, history: History, seated: List<Member> }
 
@@ -297,10 +302,11 @@ fn Room.negotiate(edit self, seat: Seat, dealing: Dealing, edit post: Mail) {
   for party in deal.parties() { @members[party].tell(status, edit post) }
 }
 
+// Once orders are open, every offer is agreed or has ended, so none can be accepted or declined.
 fn apply_dealing(edit deals: Deals, game: Game, seat: Seat, dealing: Dealing) -> Deal {
-  if game.phase is not :bargaining { fail Refusal("Deals are made only during bargaining.") }
   match dealing {
     :offer(title, plan) => {
+      if game.phase is not :bargaining { fail Refusal("Deals are made only during bargaining.") }
       _ = checked_orders(game.bucket, plan)
       deals.offer(seat, title, plan)
     }
@@ -406,6 +412,7 @@ fn Room.end_phase(edit self, now: MonotonicTime, edit post: Mail) {
   edit play = @play else panic("only a game has phases")
   if play.game.phase is :bargaining {
     play.game.open_orders()
+    play.deals.lapse()
     play.countdown = Countdown(now, @pace.order_time)
   } else {
     report = screen.report(play.game.resolve_turn())
@@ -423,15 +430,19 @@ fn Room.end_phase(edit self, now: MonotonicTime, edit post: Mail) {
   }
 }
 
+// Sends the screens with which a phase begins.
 fn Room.show_everyone(self, now: MonotonicTime, edit post: Mail) {
   claim post.size >= (old post).size and post[..(old post).size] == old post
 
-  for seat, member in @members { member.tell(@view(seat, now), edit post) }
+  play = @play else panic("only a game has phases")
+  for seat, member in @members {
+    member.tell(play.deal_news(seat) + @view(seat, now), edit post)
+  }
 }
 
 fn Room.view(self, seat: Seat, now: MonotonicTime) -> Text {
   play = @play else return @roll_call()
-  screen.overview(play.game, seat, play.countdown.deadline - now)
+  screen.overview(play.game, seat, play.deals.involving(seat), play.countdown.deadline - now)
 }
 
 fn Room.roll_call(self) -> Text {

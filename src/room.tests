@@ -178,3 +178,49 @@ test "each player has five offers a turn, which count if declined but not if ref
   scene.time_out(2)
   expect scene.heard(ann, "offer x C1 grip")[cy] == "Deal ann x: C1 grip. Waiting for cy."
 }
+
+fn with_tower_deal() -> Scene {
+  var scene = Scene()
+  scene.send(ann, tower_offer)
+  scene.send(bob, "accept ann tower")
+  scene.post.clear()
+  scene
+}
+
+test "an agreed deal is on its parties' screens, just before the prompt, and gives no order" {
+  var scene = with_tower_deal()
+  expect scene.ask(bob, "look").contains("0 points\n{tower_agreed}\nBARGAIN (")
+  scene.all_send("ready")
+  for seat in [ann, bob] {
+    shown = scene.receive(seat)
+    expect shown.contains("0 points\n{tower_agreed}\nORDERS (") and shown.count("Deal") == 1
+    expect shown.cut_text("Your orders: ").1?.count("grip") == 3
+  }
+
+  expect not scene.receive(cy).contains("Deal")
+}
+
+test "when orders open, offers that aren't agreed lapse, and the dealing is over" {
+  var scene = with_tower_deal()
+  scene.send(ann, "offer calm C3 grip, B3 grip")
+  scene.send(bob, "accept ann calm")
+  scene.send(cy, "offer no A1 grip")
+  scene.send(ann, "decline cy no")
+  expect scene.ask(cy, "look")
+    .contains("0 points\nDeal ann calm: B3 grip, C3 grip. Waiting for cy.\nBARGAIN (")
+
+  if each(true, false) { scene.all_send("ready") } else { scene.time_out() }
+  for seat in [ann, bob, cy] {
+    shown = scene.receive(seat)
+    expect shown.contains(".\nDeal ann calm: lapsed.\n\n== Turn 1")
+    expect shown.count("calm") == 1 and not shown.contains("Deal cy")
+  }
+
+  expect scene.ask(ann, "offer late B1 grip") == "! Deals are made only during bargaining."
+  for verb in ["accept", "decline"] { expect scene.ask(cy, "{verb} ann calm") == no_offer }
+  expect scene.ask(bob, "accept ann tower") == "! You've already accepted that deal."
+  expect scene.ask(bob, "decline ann tower") == "! An agreed deal can't be declined."
+
+  scene.all_send("done")
+  expect not scene.post.any(letter => letter.text.contains("calm"))
+}

@@ -1,6 +1,8 @@
 // What players are shown of a game.
 import ./bucket { Bucket }
 import ./crab { Seat, seat_letter }
+import ./deal { Deal }
+import ./deal_lines
 import ./explain { listed, story }
 import ./game { Ending, Game, max_turns }
 import ./orders { Orders }
@@ -18,8 +20,8 @@ pub fn start_notice(wait: Duration) -> Text {
 }
 
 // The whole game, as one player sees it.
-pub fn overview(game: Game, seat: Seat, time_left: Duration) -> Text {
-  board(game, seat) + prompt(game, seat, time_left)
+pub fn overview(game: Game, seat: Seat, own_deals: [Deal], time_left: Duration) -> Text {
+  board(game, seat) + deal_lines.live(own_deals, game.players) + prompt(game, seat, time_left)
 }
 
 // A game that's over, as one of its players sees it later.
