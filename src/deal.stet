@@ -1,6 +1,7 @@
 // Deals: orders that players promise one another for a turn. They bind nobody, so the game itself
 // knows nothing of them.
-import ./crab { Seat, max_players }
+import ./crab { Crab, Seat, max_players }
+import ./orders { Orders }
 import ./plan { Plan, Step }
 import ./refusal { Refusal }
 
@@ -28,8 +29,13 @@ pub fn Deal.parties(self) -> List<Int> {
 
 pub fn Deal.waiting_for(self) -> List<Int> { @parties().filter(seat => not @accepted_by.has(seat)) }
 
+// The crabs that weren't given the orders that were promised for them.
+pub fn Deal.breaches(self, orders: Orders) -> List<Crab> {
+  @terms.filter(term => orders.given_to(term.crab) != term.order).map(term => term.crab)
+}
+
 // One turn's offers, in the order made, including those that have ended. The list is private, and
-// other modules can only ask for one player's at a time.
+// until the turn is over, other modules can only ask for one player's at a time.
 pub type Deals { offers: List<Deal> = [] }
 
 pub fn Deals.new() -> Deals { Deals {} }
@@ -82,6 +88,11 @@ pub fn Deals.lapse(edit self) {
   for edit deal in @offers {
     if deal.standing is :open { deal.standing = :lapsed }
   }
+}
+
+// Forgets the turn's offers, and returns those that were agreed.
+pub fn Deals.close(edit self) -> List<Deal> {
+  replace(edit @offers, []).filter(deal => deal.standing is :agreed)
 }
 
 // Other players' deals are passed over, so that a refusal can't give them away.

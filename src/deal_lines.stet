@@ -2,6 +2,7 @@
 import ./deal { Deal }
 import ./explain { listed }
 import ./game { Player }
+import ./orders { Orders }
 
 pub fn status(deal: Deal, players: [Player]) -> Text {
   terms = deal.terms.map(term => "{term.crab} {term.order}").join(", ")
@@ -24,6 +25,25 @@ pub fn lapsed(deals: [Deal], players: [Player]) -> Text {
 
 fn statuses(deals: [Deal], players: [Player]) -> Text {
   deals.map(deal => "{status(deal, players)}\n").join("")
+}
+
+// Whether a deal was kept. The line is private, so it can only be asked for by seat.
+pub type Verdict { parties: List<Int>, line: Text }
+
+pub fn verdict(deal: Deal, orders: Orders, players: [Player]) -> Verdict {
+  breaches = deal.breaches(orders)
+  breakers = deal.parties().filter_map(seat => {
+    crabs = breaches.filter(crab => crab.owner == seat).map(crab => "{crab}")
+    if crabs.is_empty() { none } else { "{players[seat].name} ({crabs.join(", ")})" }
+  })
+
+  finding = if breakers.is_empty() { "kept" } else { "broken by {listed(breakers)}" }
+  Verdict { parties: deal.parties(), line: "{heading(deal, players)}{finding}." }
+}
+
+// The verdicts on one player's deals, a line each.
+pub fn own_verdicts(verdicts: [Verdict], seat: Int, prefix: Str = "") -> Text {
+  verdicts.filter(each => each.parties.has(seat)).map(each => "{prefix}{each.line}\n").join("")
 }
 
 fn heading(deal: Deal, players: [Player]) -> Text {

@@ -2,7 +2,7 @@
 // code.
 part of room
 
-spec fn Room.history(self) -> [Frozen<Text>] {
+spec fn Room.history(self) -> [Frozen<PastTurn>] {
   if @play is some(play) { return play.history }
   if @last_game is some(past) { past.history } else { [] }
 }
@@ -20,9 +20,9 @@ spec fn tells_everyone(post: [Letter], members: [Member], text: Str) -> Bool {
 pub fn history_is_what_was_told(edit room: Room, event: Event, now: MonotonicTime, edit post: Mail)
     fails nothing {
   claim if (old room).is_taking_orders() and not room.is_taking_orders() {
-    room.history().last() is some(report)
-      and room.history() == (old room).history() + [report]
-      and tells_everyone(post, room.members, screen.results(report.value))
+    room.history().last() is some(past)
+      and room.history() == (old room).history() + [past]
+      and tells_everyone(post, room.members, screen.results(past.report))
   } else if room.has_game() and not (old room).has_game() {
     room.history().is_empty()
   } else {

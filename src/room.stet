@@ -11,7 +11,7 @@ import ./game { Game, Player }
 import ./mail { ClientId, Letter, Mail }
 import ./plan { checked_orders }
 import ./refusal { Refusal }
-import ./screen { History }
+import ./screen { History, PastTurn }
 
 const warning_time = 20s
 const reconnect_time = 2m
@@ -39,9 +39,23 @@ fn Countdown.warn_if_due(edit self, members: [Member], now: MonotonicTime, edit 
 // the turns before.
 type Play { game: Game, countdown: Countdown, deals: Deals = Deals(), history: History = [] }
 
+// Returns what the room is told of the turn.
+fn Play.resolve_turn(edit self) -> Text {
+  outcome = @game.resolve_turn()
+  report = screen.report(outcome)
+  verdicts =
+    @deals.close().map(deal => deal_lines.verdict(deal, outcome.forces.orders, @game.players))
+  @history.push(Frozen.of(PastTurn { report, verdicts }))
+  report
+}
+
 // What became of a player's deals as this phase began.
 fn Play.deal_news(self, seat: Seat) -> Text {
-  deal_lines.lapsed(@deals.involving(seat), @game.players)
+  if @game.phase is :ordering {
+    return deal_lines.lapsed(@deals.involving(seat), @game.players)
+  }
+
+  if @history.last() is some(past) { deal_lines.own_verdicts(past.verdicts, seat) } else { "" }
 }
 
 // A game that's over, and the members who had its seats, wherever they are now.
@@ -50,7 +64,7 @@ type PastGame { game: Game, history: History, seated: List<Member> }
 // Returns none unless the name and key are those of one of its players.
 fn PastGame.recap(self, name: Str, key: Str, is_in_room: Bool) -> Text? {
   seat = try seat_with_key(@seated, name, key)
-  screen.past_results(@history) + screen.last_overview(@game, seat, is_in_room)
+  screen.past_results(@history, seat) + screen.last_overview(@game, seat, is_in_room)
 }
 
 // Someone who goes in the middle of a game keeps their seat. The others wait for one who was cut
@@ -158,7 +172,7 @@ pub fn Room.rejoin(
   previous = replace(edit @members[seat].presence, :connected(client))
   @announce("{name} is back.", edit post)
   if recap is some(text) { @members[seat].tell(text, edit post) }
-  so_far = if @play is some(play) { screen.past_results(play.history) } else { "" }
+  so_far = if @play is some(play) { screen.past_results(play.history, seat) } else { "" }
   @members[seat].tell(so_far + @view(seat, now), edit post)
   @tell_of_wait(seat, now, edit post)
   :in_room(if previous is :connected(replaced) { replaced } else { none })
@@ -405,8 +419,7 @@ fn Room.end_phase(edit self, now: MonotonicTime, edit post: Mail) {
   claim if (old self).is_taking_orders() { not @is_taking_orders() }
 
   claim if (old self).is_taking_orders() {
-    @history().last() is some(report)
-      and tells_everyone(post, @members, screen.results(report.value))
+    @history().last() is some(past) and tells_everyone(post, @members, screen.results(past.report))
   }
 
   edit play = @play else panic("only a game has phases")
@@ -415,9 +428,7 @@ fn Room.end_phase(edit self, now: MonotonicTime, edit post: Mail) {
     play.deals.lapse()
     play.countdown = Countdown(now, @pace.order_time)
   } else {
-    report = screen.report(play.game.resolve_turn())
-    play.history.push(Frozen.of(report))
-    play.deals = Deals()
+    report = play.resolve_turn()
     play.countdown = Countdown(now, @pace.bargain_time)
     @announce(screen.results(report), edit post)
   }

@@ -224,3 +224,117 @@ test "when orders open, offers that aren't agreed lapse, and the dealing is over
   scene.all_send("done")
   expect not scene.post.any(letter => letter.text.contains("calm"))
 }
+
+// Gives each of these orders, as the owner of its crab.
+fn Scene.order(edit self, orders: Str) {
+  for order in orders.split(',') {
+    if order != "" {
+      expect @ask(Int(order.trim()[0]) - 'A', order).starts_with("Your orders")
+    }
+  }
+}
+
+// Returns the lines about deals in a player's mail, which have to come right after the results.
+fn Scene.verdicts(edit self, seat: Seat) -> List<Text> {
+  shown = @receive(seat)
+  lines = shown.lines().filter(line => line.contains("Deal")).map(line => "{line}")
+  results = shown.cut_text("== Results ==\n").1 else panic("no turn was resolved")
+  expect results.cut_text("\n\n").0.ends_with(lines.join("\n"))
+  lines
+}
+
+test "a crab keeps its part by its order, whether or not that was sealed or worked" {
+  (orders, verdict) = each(
+    ("A3 climb left, B2 brace C3", "kept"),
+    ("A3 climb left, B2 brace C3, B3 pull A3", "kept"),
+    ("A3 climb left, B2 brace C3, B3 pull A3, B2 brace C2", "broken by bob (B2)"),
+    ("A3 climb left, B2 brace C2, B2 brace C3", "kept"),
+    ("A3 climb right, B2 brace C3", "broken by ann (A3)"),
+    ("", "broken by ann (A3) and bob (B2)"),
+  )
+
+  var scene = with_tower_deal()
+  scene.all_send("ready")
+  scene.post.clear()
+  scene.order(orders)
+  if each(true, false) { scene.all_send("done") } else { scene.time_out() }
+  for seat in [ann, bob] {
+    expect scene.verdicts(seat) == ["Deal ann tower: {verdict}."]
+  }
+
+  shown = scene.receive(cy)
+  expect not shown.contains("Deal")
+  if orders.contains("pull") {
+    expect shown.contains("A3 is pulled loose") and shown.contains("A3 lands on level 1 of pile 4.")
+  }
+}
+
+test "deals may conflict, and each one's verdict goes to its own parties" {
+  var scene = with_tower_deal()
+  scene.send(cy, "offer tower C3 climb right, B2 brace A3, B3 grip")
+  scene.send(bob, "accept cy tower")
+  scene.all_send("ready")
+  scene.order("A3 climb left, B2 brace C3")
+  scene.all_send("done")
+
+  (kept, broken) = ("Deal ann tower: kept.", "Deal cy tower: broken by bob (B2) and cy (C3).")
+  expect scene.verdicts(ann) == [kept]
+  expect scene.verdicts(bob) == [kept, broken]
+  expect scene.verdicts(cy) == [broken]
+  expect scene.heard(cy, "offer tower A1 grip")[ann] == "Deal cy tower: A1 grip. Waiting for ann."
+}
+
+test "verdicts come in the order offered, and name players by seat and crabs by number" {
+  var scene = Scene()
+  scene.send(cy, "offer all C1 climb up, B3 climb right, B1 grip, B2 climb up, A1 climb up")
+  scene.send(ann, "offer all B1 grip")
+  scene.all_send("accept ann all")
+  scene.all_send("accept cy all")
+  scene.time_out()
+  scene.post.clear()
+  scene.time_out()
+  expect scene.verdicts(ann)
+    == ["Deal cy all: broken by ann (A1), bob (B2, B3) and cy (C1).", "Deal ann all: kept."]
+}
+
+fn Scene.rejoin(edit self, seat: Seat) -> Text {
+  @post.clear()
+  _ = @room.rejoin(names[seat], "key", ClientId(seat), @now, edit @post)
+  @receive(seat)
+}
+
+test "a returning player is shown their offers, and their verdicts after each turn's results" {
+  var scene = Scene()
+  scene.room.lose_connection("bob", scene.now, edit scene.post)
+  expect scene.heard(ann, tower_offer) == [tower_open, "", ""]
+  expect scene.rejoin(bob).contains("\n{tower_open}\nBARGAIN (")
+  scene.send(bob, "accept ann tower")
+  scene.room.leave("bob", scene.now, edit scene.post)
+  scene.time_out()
+  scene.order("A3 climb left")
+
+  verdict = "of pile 4.\nDeal ann tower: broken by bob (B2).\n\n== Results of turn 2 ==\n"
+  for (phases, screen) in [(3, "== Turn 3 of 12 =="), (20, "GAME OVER")] {
+    scene.time_out(phases)
+    shown = scene.rejoin(bob)
+    expect shown.contains(verdict) and shown.count("Deal") == 1 and shown.contains(screen)
+    expect not scene.rejoin(cy).contains("Deal")
+  }
+
+  // With ann gone, the others' places in the room are no longer their seats.
+  scene.room.leave("ann", scene.now, edit scene.post)
+  for seat in [ann, bob, cy] { expect scene.rejoin(seat).contains(verdict) == (seat != cy) }
+}
+
+test "the last turn's deals get their verdicts too" {
+  var scene = Scene()
+  scene.time_out(22)
+  scene.send(bob, "offer last C1 grip")
+  scene.send(cy, "accept bob last")
+  scene.room.leave("ann", scene.now, edit scene.post)
+  scene.time_out()
+  scene.post.clear()
+  scene.time_out()
+  expect not scene.room.has_game()
+  for seat in [bob, cy] { expect scene.verdicts(seat) == ["Deal bob last: kept."] }
+}

@@ -2,16 +2,19 @@
 import ./bucket { Bucket }
 import ./crab { Seat, seat_letter }
 import ./deal { Deal }
-import ./deal_lines
+import ./deal_lines { Verdict, own_verdicts }
 import ./explain { listed, story }
 import ./game { Ending, Game, max_turns }
 import ./orders { Orders }
 import ./picture { draw }
 import ./turn { Outcome, resolve }
 
-// The report of each turn that has been resolved, oldest first. They're frozen because a room is
-// copied whenever it changes.
-pub type History = List<Frozen<Text>>
+// What the room was told of a turn, and what the parties were told of its deals.
+pub data PastTurn { report: Text, verdicts: List<Verdict> }
+
+// Each turn that has been resolved, oldest first. They're frozen because a room is copied whenever
+// it changes.
+pub type History = List<Frozen<PastTurn>>
 
 pub fn start_notice(wait: Duration) -> Text {
   seconds = wait.ms().ceil_div(1000)
@@ -50,10 +53,12 @@ pub fn results(lines: Str) -> Text {
   "\n== Results ==\n{lines}"
 }
 
-pub fn past_results(history: History) -> Text {
+pub fn past_results(history: History, seat: Seat) -> Text {
   var text = ""
-  for index, lines in history {
-    text.add("\n== Results of turn {index + 1} ==\n{lines.value}\n")
+  for index, past in history {
+    text.add(
+      "\n== Results of turn {index + 1} ==\n{past.report}\n{own_verdicts(past.verdicts, seat)}"
+    )
   }
 
   text
