@@ -21,6 +21,7 @@ pub type Action =
   | look
   | preview
   | try_out(Plan)
+  | deals
   | ready
   | submit(Submission)
   | say(message: Text)
@@ -63,6 +64,7 @@ pub fn parse(bytes: [u8]) -> Command? {
     ["accept", name, title] => :act(:negotiate(:accept(name, title)))
     ["decline", name, title] => :act(:negotiate(:decline(name, title)))
     ["accept", ..] | ["decline", ..] => fail usage("{words[0]} NAME TITLE")
+    ["deals"] => :act(:deals)
     ["ready"] => :act(:ready)
     ["done"] => :act(:submit(:done))
     else => {

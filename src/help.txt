@@ -9,6 +9,7 @@
   offer TITLE ORDERS    Propose a deal for this turn to those crabs' owners.
   accept NAME TITLE     Accept the offer that NAME made.
   decline NAME TITLE    End an offer that isn't yet agreed, even your own.
+  deals                 See your deals, and who kept or broke the past ones.
   A1 climb left         Give crab A1 an order, or change it. The others are
                         climb right, climb up, brace B2, pull B2 and grip.
   preview               See what your orders do if every other crab grips.

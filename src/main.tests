@@ -745,3 +745,16 @@ test "a player who has finished isn't asked to again" with scenarios {
     expect send("bob", "look").contains(" ann: 0 points, done\n")
   })
 }
+
+test "help, the rules and the bargaining prompt tell of plans and deals" with scenarios {
+  with_server(() => {
+    _ = start_game()
+    help = send("ann", "help")
+    prompt = send("ann", "look").cut_text("BARGAIN (").1 else panic("there's no prompt")
+    for word in ["try", "offer", "accept", "decline", "deals"] {
+      expect help.contains("\n  {word} ") and prompt.contains(word)
+    }
+
+    expect send("ann", "rules").contains("A deal binds nobody")
+  })
+}

@@ -224,6 +224,11 @@ pub fn Room.act(edit self, name: Str, action: Action, now: MonotonicTime, edit p
       orders = checked_orders(play.game.bucket, plan)
       @members[seat].tell(screen.forecast(play.game.bucket, orders), edit post)
     }
+    :deals => {
+      play = @play else fail no_game()
+      list = screen.deal_list(play.game, play.history, seat, play.deals.involving(seat))
+      @members[seat].tell(list, edit post)
+    }
     :ready => {
       @mark_ready(seat, edit post)
       @advance_if_all_finished(now, edit post)

@@ -99,7 +99,7 @@ fn Scene.time_out(edit self, phases: Int = 1) {
 test "plans and deals need a game" {
   var scene = Scene()
   scene.time_out(24)
-  for line in ["try A1 grip", "offer x B1 grip", "accept bob x", "decline bob x"] {
+  for line in ["try A1 grip", "offer x B1 grip", "accept bob x", "decline bob x", "deals"] {
     expect scene.ask(ann, line) == "! The game hasn't started."
   }
 }
@@ -123,6 +123,7 @@ test "a deal is agreed between its parties, even after ready, and nobody else he
     for verb in ["accept", "decline"] { expect scene.ask(cy, "{verb} {deal}") == no_offer }
   }
 
+  expect scene.ask(cy, "deals") == "You have no deals."
   scene.send(bob, "ready")
   expect scene.heard(bob, "accept Ann TOWER") == [tower_agreed, tower_agreed, ""]
   expect scene.ask(bob, "decline ann tower") == "! An agreed deal can't be declined."
@@ -281,6 +282,7 @@ test "deals may conflict, and each one's verdict goes to its own parties" {
   expect scene.verdicts(ann) == [kept]
   expect scene.verdicts(bob) == [kept, broken]
   expect scene.verdicts(cy) == [broken]
+  expect scene.ask(cy, "deals") == "Turn 1: {broken}"
   expect scene.heard(cy, "offer tower A1 grip")[ann] == "Deal cy tower: A1 grip. Waiting for ann."
 }
 
@@ -337,4 +339,26 @@ test "the last turn's deals get their verdicts too" {
   scene.time_out()
   expect not scene.room.has_game()
   for seat in [bob, cy] { expect scene.verdicts(seat) == ["Deal bob last: kept."] }
+}
+
+test "deals lists a player's verdicts and then their live deals, and a new game has none" {
+  var scene = with_tower_deal()
+  scene.time_out(4)
+  for title in ["c", "b", "a"] { scene.send(cy, "offer {title} A1 grip") }
+  scene.send(ann, "decline cy b")
+  scene.send(ann, "accept cy a")
+
+  past = "Turn 1: Deal ann tower: broken by ann (A3) and bob (B2)."
+  agreed = "Deal cy a: A1 grip. Agreed."
+  expect scene.ask(ann, "deals") == "{past}\nDeal cy c: A1 grip. Waiting for ann.\n{agreed}"
+  scene.time_out()
+  expect scene.ask(ann, "deals") == "{past}\n{agreed}"
+  scene.time_out()
+  expect scene.ask(ann, "deals") == "{past}\nTurn 3: Deal cy a: kept."
+
+  scene.time_out(18)
+  scene.post.clear()
+  scene.all_send("ready")
+  expect not scene.receive(ann).contains("Deal")
+  expect scene.ask(ann, "deals") == "You have no deals."
 }

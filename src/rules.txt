@@ -30,5 +30,15 @@ are resolved together:
 5. LANDINGS. Each crab that was pulled loose or fell lands on the lowest of the
    other piles: the nearest, if there's a tie, and then the left one.
 
+While you bargain, even after typing ready, you can offer a DEAL: orders for
+anyone's crabs, this turn. You have five offers a turn, each with its own title,
+and can try any orders out first. Only a deal's parties, who are you and those
+crabs' owners, hear of it. It's agreed once they've all accepted. Until then,
+any of them may decline it, and it lapses when orders open.
+
+A deal binds nobody: it gives no order, forbids none and scores nothing, so you
+still have to give your orders. After the results, its parties are told who
+broke it. A crab keeps its part if it had the promised order, even if it failed.
+
 The game ends after 12 turns, when a player's last crab is out, or when fewer
 than four crabs are left. The most points wins. If nobody got out, nobody wins.

@@ -64,6 +64,17 @@ pub fn past_results(history: History, seat: Seat) -> Text {
   text
 }
 
+// A player's verdicts so far, and then their open and agreed deals.
+pub fn deal_list(game: Game, history: History, seat: Seat, own_deals: [Deal]) -> Text {
+  var text = ""
+  for index, past in history {
+    text.add(own_verdicts(past.verdicts, seat, "Turn {index + 1}: "))
+  }
+
+  text.add(deal_lines.live(own_deals, game.players))
+  if text == "" { "You have no deals." } else { text.trim_end() }
+}
+
 pub fn preview(game: Game, seat: Seat) -> Text {
   claim never panics
   claim terminates
@@ -106,7 +117,8 @@ fn prompt(game: Game, seat: Seat, time_left: Duration) -> Text {
       "WAITING for the others ({seconds}s). You can still talk."
     :ordering if game.players[seat].has_finished =>
       "WAITING for the others ({seconds}s). {own_orders(game, seat)}"
-    :bargaining => "BARGAIN ({seconds}s): tell NAME MESSAGE, or say MESSAGE. Then type: ready"
+    :bargaining => "BARGAIN ({seconds}s): tell NAME MESSAGE, say MESSAGE, try ORDERS, "
+      + "offer TITLE ORDERS, accept|decline NAME TITLE, or deals. Then type: ready"
     :ordering => "ORDERS ({seconds}s): CRAB climb left|right|up, CRAB brace|pull OTHER, CRAB grip\n"
       + "{own_orders(game, seat)} To seal them, type: done"
     :over(ending) => game_over(game, ending, is_in_room: true)
