@@ -758,3 +758,25 @@ test "help, the rules and the bargaining prompt tell of plans and deals" with sc
     expect send("ann", "rules").contains("A deal binds nobody")
   })
 }
+
+test "if parties accept and decline at once, they all hear of the same end" with scenarios {
+  with_server(() => {
+    (a, b, c) = start_game()
+    _ = send(a, "offer calm B3 grip, C3 grip")
+    for name in [b, c] { _ = receive(name) }
+
+    moves = [(b, "accept"), (c, "accept"), (a, "decline")]
+    replies = simulate(only: [], () => {
+      tasks.map(moves, ((name, verb)) => send(name, "{verb} {a} calm") + receive(name))
+    })
+
+    heard = replies.map(reply => reply.lines().filter(line => line.starts_with("Deal")).join("\n"))
+    expect heard[0] == heard[1] and heard[0] == heard[2]
+    is_agreed = heard[0].contains("Agreed.")
+    expect heard[0].ends_with(if is_agreed { "Agreed." } else { "declined by {a}." })
+    expect replies[2].contains("! An agreed deal can't be declined.") == is_agreed
+
+    _ = all_send("ready")
+    expect all_send("done").contains("Deal {a} calm: kept.") == is_agreed
+  })
+}

@@ -1,5 +1,6 @@
 // Plans and deals, as the players in one room see them.
 import ./command
+import ./helpers { random_orders }
 
 const names = ["ann", "bob", "cy"]
 
@@ -226,11 +227,13 @@ test "when orders open, offers that aren't agreed lapse, and the dealing is over
   expect not scene.post.any(letter => letter.text.contains("calm"))
 }
 
+fn owner(order: Str) -> Int { Int(order[0]) - 'A' }
+
 // Gives each of these orders, as the owner of its crab.
 fn Scene.order(edit self, orders: Str) {
   for order in orders.split(',') {
     if order != "" {
-      expect @ask(Int(order.trim()[0]) - 'A', order).starts_with("Your orders")
+      expect @ask(owner(order.trim()), order).starts_with("Your orders")
     }
   }
 }
@@ -361,4 +364,165 @@ test "deals lists a player's verdicts and then their live deals, and a new game 
   scene.all_send("ready")
   expect not scene.receive(ann).contains("Deal")
   expect scene.ask(ann, "deals") == "You have no deals."
+}
+
+fn Scene.game(self) -> Game { @room.play?.game else panic("the game is over") }
+
+// A plain model of a deal. Its terms are as they're shown, such as "B2 brace C3", and in order.
+data Promise {
+  name: Text,
+  terms: List<Text>,
+  parties: List<Int>,
+  waiting: List<Int>,
+  has_ended: Bool = false,
+}
+
+fn in_words(items: [Text]) -> Text {
+  if items is [a, b, c] { "{a}, {b} and {c}" } else { items.join(" and ") }
+}
+
+fn Promise.status(self) -> Text {
+  waiting = in_words(@waiting.map(seat => "{names[seat]}"))
+  "Deal {@name}: {@terms.join(", ")}. "
+    + if waiting == "" { "Agreed." } else { "Waiting for {waiting}." }
+}
+
+fn Promise.verdict(self, given: [Text]) -> Text {
+  var breakers = List<Text>()
+  for seat, name in names {
+    crabs =
+      @terms.filter(term => owner(term) == seat and not given.has(term)).map(term => "{term[..2]}")
+    if crabs != [] { breakers.push("{name} ({crabs.join(", ")})") }
+  }
+
+  "Deal {@name}: " + if breakers == [] { "kept." } else { "broken by {in_words(breakers)}." }
+}
+
+// An order for every crab, sorted by crab.
+fn any_orders(game: Game, edit rng: random.Rng) -> List<Text> {
+  orders = random_orders(game.bucket, edit rng)
+  game.bucket.crabs().map(crab => "{crab} {orders.given_to(crab)}").sorted()
+}
+
+// A line of dealing, and what its parties should get. If it should be refused, it has no parties.
+data Move { line: Text, parties: List<Int> = [], news: Text = "" }
+
+fn random_move(
+  edit promises: List<Promise>,
+  seat: Int,
+  orders: [Text],
+  edit rng: random.Rng,
+) -> Move {
+  if promises == [] or rng.below(2) == 0 {
+    var terms = orders.filter(_ => rng.below(5) == 0)
+    rng.shuffle(edit terms)
+    title = rng.below(8)
+    (line, name) = ("offer {title} {terms.join(",")}", "{names[seat]} {title}")
+    parties =
+      [ann, bob, cy].filter(party => party == seat or terms.any(term => owner(term) == party))
+    own = promises.map(promise => promise.name).filter(other => other.starts_with(names[seat]))
+    if parties.size < 2 or own.size == 5 or own.has(name) { return Move { line } }
+
+    offer = Promise {
+      name,
+      terms: terms.sorted(),
+      parties,
+      waiting: parties.filter(party => party != seat),
+    }
+
+    promises.push(offer)
+    return Move { line, parties, news: offer.status() }
+  }
+
+  edit promise = promises[rng.below(promises.size)]
+  if rng.below(5) == 0 {
+    line = "decline {promise.name}"
+    if promise.has_ended or promise.waiting == [] or not promise.parties.has(seat) {
+      return Move { line }
+    }
+
+    promise.has_ended = true
+    Move { line, parties: promise.parties, news: "Deal {promise.name}: declined by {names[seat]}." }
+  } else {
+    line = "accept {promise.name}"
+    if promise.has_ended or not promise.waiting.has(seat) { return Move { line } }
+    promise.waiting.retain(party => party != seat)
+    Move { line, parties: promise.parties, news: promise.status() }
+  }
+}
+
+fn Scene.deal_lines(edit self, seat: Seat) -> List<Text> {
+  @receive(seat).lines().filter(line => line.contains("Deal")).map(line => "{line}")
+}
+
+test "deals go as a plain model says" (seed: u64) {
+  var scene = Scene(), rng = random.new(seed)
+  for _ in 0..3 {
+    var promises = List<Promise>()
+    choices = List.filled_by(2, _ => any_orders(scene.game(), edit rng))
+    for _ in 0..100 {
+      seat = rng.below(3)
+      move = random_move(edit promises, seat, choices[rng.below(2)], edit rng)
+      if move.parties == [] {
+        expect scene.ask(seat, move.line).starts_with("! ")
+      } else {
+        for reader, heard in scene.heard(seat, move.line) {
+          expect heard == if move.parties.has(reader) { move.news } else { "" }
+        }
+      }
+    }
+
+    scene.all_send("ready")
+    for seat in [ann, bob, cy] {
+      own = promises.filter(promise => promise.parties.has(seat) and not promise.has_ended)
+      expect scene.deal_lines(seat)
+        == own
+            .filter(promise => promise.waiting != [])
+            .map(promise => "Deal {promise.name}: lapsed.")
+          + own.filter(promise => promise.waiting == []).map(promise => promise.status())
+    }
+
+    scene.order(choices[0].filter(order => not order.ends_with("grip")).join(","))
+    scene.all_send("done")
+    for seat in [ann, bob, cy] {
+      own = promises.filter(promise => promise.parties.has(seat) and promise.waiting == [])
+      expect scene.verdicts(seat) == own.map(promise => promise.verdict(choices[0]))
+    }
+  }
+}
+
+// Three rooms get the same orders. The first has all the dealing, the second only what one player
+// types or is a party to, and the third has none.
+test "others' deals change nothing that a player is sent, and no deal changes the game" (
+  seed: u64,
+) {
+  var rng = random.new(seed), scenes = [Scene(), Scene(), Scene()]
+  viewer = rng.below(3)
+  while scenes[0].room.has_game() {
+    var promises = List<Promise>()
+    choices = List.filled_by(2, _ => any_orders(scenes[0].game(), edit rng))
+    for is_ordering in [false, true] {
+      for _ in 0..rng.below(if is_ordering { 6 } else { 30 }) {
+        seat = rng.below(3)
+        move = random_move(edit promises, seat, choices[rng.below(2)], edit rng)
+        scenes[0].send(seat, move.line)
+        if seat == viewer or move.parties.has(viewer) { scenes[1].send(seat, move.line) }
+      }
+
+      scenes[0].send((viewer + 1) % 3, "try {choices[1].join(",")}")
+      for edit scene in scenes {
+        for line in ["look", "deals"] { scene.send(viewer, line) }
+        if is_ordering {
+          for order in choices[0] { scene.send(owner(order), order) }
+        }
+
+        scene.time_out()
+      }
+
+      expect scenes[0].receive(viewer) == scenes[1].receive(viewer)
+      recaps = List.filled_by(3, i => scenes[i].rejoin(viewer))
+      expect recaps[0] == recaps[1]
+      expect recaps[0].lines().filter(line => not line.starts_with("Deal ")) == recaps[2].lines()
+    }
+  }
 }
