@@ -120,8 +120,60 @@ async def play(room):
     return 3 * size - len(inside)
 
 
+async def agree(players, proposer, title, terms):
+    """Has everyone accept an offer, which is made on the longest line allowed."""
+    proposer.send(f"offer {title} {', '.join(reversed(terms))}".ljust(MAX_LINE))
+    heading = f"Deal {proposer.name} {title}: "
+    for player in players:
+        await player.read_until(heading)
+        if player is not proposer:
+            player.send(f"accept {proposer.name} {title}")
+    for player in players:
+        await player.read_until(f"{heading}{', '.join(terms)}. Agreed.")
+
+
+async def play_with_most_deals():
+    """Seven players make every offer that they may, about every crab, and then break them all.
+
+    The limit on lines makes this take about 50 seconds.
+    """
+    players = [await Player().join(f"p{i:015}", "deals") for i in range(7)]
+    screens = await all_send(players, "ready", "BARGAIN")
+    players.sort(key=lambda player: screens[0].rindex(player.name))
+    spaces = read_picture(screens[0])
+    terms = sorted(f"{crab} brace {spaces[pile, 1 if level == 2 else 2]}"
+                   for (pile, level), crab in spaces.items())
+    breakers = [f"{player.name} ({s}1, {s}2, {s}3)" for s, player in zip("ABCDEFG", players)]
+    deals = [(proposer, f"t{i:015}") for i in range(5) for proposer in players]
+    verdicts = [f"Deal {proposer.name} {title}: broken by {', '.join(breakers[:6])} "
+                f"and {breakers[6]}.\n" for proposer, title in deals]
+    report = f"\nEveryone grips, and nobody moves.\n{''.join(verdicts)}\n"
+
+    for shown in await all_send(players, f"try {','.join(terms)}".ljust(MAX_LINE), "  pile"):
+        assert shown.count(" braces ") == 21, shown
+
+    for turn in range(1, 13):
+        if turn == 12:
+            # Asking for the whole list many times at once mustn't count as falling behind.
+            await asyncio.sleep(3)  # This earns a full burst of lines.
+            listed = "".join(f"Turn {past}: {line}" for past in range(1, 12) for line in verdicts)
+            for shown in await all_send(players, "deals\n" * 30 + "try", "!"):
+                assert shown.startswith(listed * 30 + "! Type it like this"), shown[-200:]
+
+        for proposer, title in deals:
+            await agree(players, proposer, title, terms)
+        await all_send(players, "ready", "Your orders")
+        screens = await all_send(players, "done", "BARGAIN", "GAME OVER")
+        assert all(f"== Results =={report}== Turn" in screen for screen in screens), screens
+
+    await check_recap(players[1], [report] * 12, screens[1])
+    for player in players:
+        player.writer.close()
+
+
 async def play_all():
-    escapes = await asyncio.wait_for(asyncio.gather(*map(play, range(ROOMS))), 120)
+    games = asyncio.gather(play_with_most_deals(), *map(play, range(ROOMS)))
+    _, *escapes = await asyncio.wait_for(games, 120)
     assert sum(escapes) > 0, "no crab ever escaped"
     print(f"{ROOMS} games, {sum(escapes)} escapes")
 
