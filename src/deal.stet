@@ -19,15 +19,17 @@ pub type Deal {
 
 pub fn Deal.is_live(self) -> Bool { @standing is :open | :agreed }
 
-pub fn Deal.has_party(self, seat: Int) -> Bool {
+pub fn Deal.has_party(self, seat: Seat) -> Bool {
   seat == @proposer or @terms.any(term => term.crab.owner == seat)
 }
 
-pub fn Deal.parties(self) -> List<Int> {
-  List.filled_by(max_players, seat => seat).filter(seat => @has_party(seat))
+pub fn Deal.parties(self) -> List<Seat> {
+  List.filled_by(max_players, seat => Seat(seat)).filter(seat => @has_party(seat))
 }
 
-pub fn Deal.waiting_for(self) -> List<Int> { @parties().filter(seat => not @accepted_by.has(seat)) }
+pub fn Deal.waiting_for(self) -> List<Seat> {
+  @parties().filter(seat => not @accepted_by.has(seat))
+}
 
 // The crabs that weren't given the orders that were promised for them.
 pub fn Deal.breaches(self, orders: Orders) -> List<Crab> {

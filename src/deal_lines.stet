@@ -1,4 +1,5 @@
 // Puts deals into words, for their parties.
+import ./crab { Seat }
 import ./deal { Deal }
 import ./explain { listed }
 import ./game { Player }
@@ -28,7 +29,7 @@ fn statuses(deals: [Deal], players: [Player]) -> Text {
 }
 
 // Whether a deal was kept. The line is private, so it can only be asked for by seat.
-pub type Verdict { parties: List<Int>, line: Text }
+pub type Verdict { parties: List<Seat>, line: Text }
 
 pub fn verdict(deal: Deal, orders: Orders, players: [Player]) -> Verdict {
   breaches = deal.breaches(orders)
@@ -42,7 +43,7 @@ pub fn verdict(deal: Deal, orders: Orders, players: [Player]) -> Verdict {
 }
 
 // The verdicts on one player's deals, a line each.
-pub fn own_verdicts(verdicts: [Verdict], seat: Int, prefix: Str = "") -> Text {
+pub fn own_verdicts(verdicts: [Verdict], seat: Seat, prefix: Str = "") -> Text {
   verdicts.filter(each => each.parties.has(seat)).map(each => "{prefix}{each.line}\n").join("")
 }
 

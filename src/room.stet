@@ -1,5 +1,5 @@
 // A room, where a group gathers and plays one game after another.
-part recaps, secrecy, starts
+part recaps, secrecy, starts, proofs/secrecy
 
 import random
 import sha256
@@ -9,7 +9,7 @@ import ./deal { Deal, Deals, no_such_offer }
 import ./deal_lines
 import ./game { Game, Player }
 import ./mail { ClientId, Letter, Mail }
-import ./plan { checked_orders }
+import ./plan { first_objection, orders_of }
 import ./refusal { Refusal }
 import ./screen { History, PastTurn }
 
@@ -41,12 +41,21 @@ type Play { game: Game, countdown: Countdown, deals: Deals = Deals(), history: H
 
 // Returns what the room is told of the turn.
 fn Play.resolve_turn(edit self) -> Text {
+  claim @game.phase is not :ordering
+  claim @history.last() is some(past)
+    and past.report == result
+    and @history == old @history + [past]
+
   outcome = @game.resolve_turn()
   report = screen.report(outcome)
   verdicts =
     @deals.close().map(deal => deal_lines.verdict(deal, outcome.forces.orders, @game.players))
   @history.push(Frozen.of(PastTurn { report, verdicts }))
   report
+}
+
+fn Play.view(self, seat: Seat, now: MonotonicTime) -> Text {
+  screen.overview(@game, seat, @deals.involving(seat), @countdown.deadline - now)
 }
 
 // What became of a player's deals as this phase began.
@@ -221,12 +230,12 @@ pub fn Room.act(edit self, name: Str, action: Action, now: MonotonicTime, edit p
     }
     :try_out(plan) => {
       play = @play else fail no_game()
-      orders = checked_orders(play.game.bucket, plan)
-      @members[seat].tell(screen.forecast(play.game.bucket, orders), edit post)
+      if first_objection(play.game.bucket, plan) is some(refusal) { fail refusal }
+      @members[seat].tell(screen.forecast(play.game.bucket, orders_of(plan)), edit post)
     }
     :deals => {
       play = @play else fail no_game()
-      list = screen.deal_list(play.game, play.history, seat, play.deals.involving(seat))
+      list = screen.deal_list(play.game.players, play.history, seat, play.deals.involving(seat))
       @members[seat].tell(list, edit post)
     }
     :ready => {
@@ -315,10 +324,19 @@ fn Room.whisper(self, sender: Str, receiver: Str, message: Str, edit post: Mail)
 }
 
 fn Room.negotiate(edit self, seat: Seat, dealing: Dealing, edit post: Mail) {
+  // Dealing changes nothing but the deals.
+  claim @is_same_but_for_deals(old self)
+
   edit play = @play else fail no_game()
   deal = apply_dealing(edit play.deals, play.game, seat, dealing)
-  status = deal_lines.status(deal, play.game.players)
-  for party in deal.parties() { @members[party].tell(status, edit post) }
+  post += letters_about(deal, @members, play.game.players)
+}
+
+fn letters_about(deal: Deal, members: [Member], players: [Player]) -> Mail {
+  status = deal_lines.status(deal, players)
+  var post: Mail = []
+  for party in deal.parties() { members[party].tell(status, edit post) }
+  post
 }
 
 // Once orders are open, every offer is agreed or has ended, so none can be accepted or declined.
@@ -326,7 +344,7 @@ fn apply_dealing(edit deals: Deals, game: Game, seat: Seat, dealing: Dealing) ->
   match dealing {
     :offer(title, plan) => {
       if game.phase is not :bargaining { fail Refusal("Deals are made only during bargaining.") }
-      _ = checked_orders(game.bucket, plan)
+      if first_objection(game.bucket, plan) is some(refusal) { fail refusal }
       deals.offer(seat, title, plan)
     }
     :accept(name, title) => deals.accept(seat, proposer_named(game.players, name), title)
@@ -458,7 +476,7 @@ fn Room.show_everyone(self, now: MonotonicTime, edit post: Mail) {
 
 fn Room.view(self, seat: Seat, now: MonotonicTime) -> Text {
   play = @play else return @roll_call()
-  screen.overview(play.game, seat, play.deals.involving(seat), play.countdown.deadline - now)
+  play.view(seat, now)
 }
 
 fn Room.roll_call(self) -> Text {

@@ -4,7 +4,7 @@ import ./crab { Seat, seat_letter }
 import ./deal { Deal }
 import ./deal_lines { Verdict, own_verdicts }
 import ./explain { listed, story }
-import ./game { Ending, Game, max_turns }
+import ./game { Ending, Game, Player, max_turns }
 import ./orders { Orders }
 import ./picture { draw }
 import ./turn { Outcome, resolve }
@@ -65,13 +65,13 @@ pub fn past_results(history: History, seat: Seat) -> Text {
 }
 
 // A player's verdicts so far, and then their open and agreed deals.
-pub fn deal_list(game: Game, history: History, seat: Seat, own_deals: [Deal]) -> Text {
+pub fn deal_list(players: [Player], history: History, seat: Seat, own_deals: [Deal]) -> Text {
   var text = ""
   for index, past in history {
     text.add(own_verdicts(past.verdicts, seat, "Turn {index + 1}: "))
   }
 
-  text.add(deal_lines.live(own_deals, game.players))
+  text.add(deal_lines.live(own_deals, players))
   if text == "" { "You have no deals." } else { text.trim_end() }
 }
 

@@ -54,6 +54,14 @@ spec fn Room.is_same_but_for(self, other: Room, seat: Seat) -> Bool {
   }
 }
 
+spec fn Room.is_same_but_for_deals(self, other: Room) -> Bool {
+  identical(self, Room { ..other, play: @play }) and match (@play, other.play) {
+    (some(one), some(two)) => identical(one, Play { ..two, deals: one.deals })
+    (none, none) => true
+    else => false
+  }
+}
+
 // Whether two lots of mail are the same, but for the words in those to one player.
 spec fn Room.hides_from_others(self, one: [Letter], two: [Letter], seat: Seat) -> Bool {
   one.size == two.size and every i, letter in one {
@@ -74,46 +82,33 @@ pub fn orders_stay_secret(
   proved require one.is_taking_orders() and one.is_same_but_for(two, seat)
   claim result
 
-  proof {
-    unfold Room.act
-    unfold Room.check_deadline
-    unfold Room.check_wait
-    unfold Room.join
-    unfold Room.leave
-    unfold Room.lose_connection
-    unfold Room.mark_ready
-    unfold Room.rejoin
-    unfold Room.view
-    unfold Room.whisper
+  // The search is too long unless it takes a few kinds of event at a time.
+  match event {
+    :act(_, :look | :preview | :try_out(_) | :deals) =>
+      secret_in_screens(edit one, edit two, seat, event, now)
+    :act(_, :submit(_)) => secret_in_submissions(edit one, edit two, seat, event, now)
+    :act(_, _) => secret_in_bargaining(edit one, edit two, seat, event, now)
+    :rejoin(_, _, _) => secret_in_rejoining(edit one, edit two, seat, event, now)
+    else => secret_in_other_events(edit one, edit two, seat, event, now)
   }
+}
 
+inline fn keeps_secret(
+  edit one: Room,
+  edit two: Room,
+  seat: Seat,
+  event: Event,
+  now: MonotonicTime,
+) -> ProofOnly<Bool> {
   var first_mail: Mail = [], second_mail: Mail = []
   first = one.answer(event, now, edit first_mail)
   second = two.answer(event, now, edit second_mail)
-  spec is_kept = first == second
-    and if one.is_taking_orders() or two.is_taking_orders() {
-      one.is_same_but_for(two, seat) and one.hides_from_others(first_mail, second_mail, seat)
-    }
-
-  // The search is too long unless it takes one kind of event at a time.
-  proof {
-    prove if event is :join(_, _, _) { is_kept }
-    prove if event is :rejoin(_, _, _) { first == second }
-    prove if event is :rejoin(_, _, _) { is_kept }
-    prove if event is :lose_connection(_) { is_kept }
-    prove if event is :leave(_) { is_kept }
-    prove if event is :check_deadline { is_kept }
-    prove if event is :check_wait { is_kept }
-    prove if event is :act(_, :look) { is_kept }
-    prove if event is :act(_, :preview) { is_kept }
-    prove if event is :act(_, :ready) { is_kept }
-    prove if event is :act(_, :say(_)) { is_kept }
-    prove if event is :act(_, :tell(_, _)) { is_kept }
-    prove if event is :act(_, :submit(:order(_, _))) { is_kept }
-    prove if event is :act(_, :submit(:done)) { is_kept }
-  }
-
-  proof_only(is_kept)
+  proof_only(
+    first == second
+      and if one.is_taking_orders() or two.is_taking_orders() {
+        one.is_same_but_for(two, seat) and one.hides_from_others(first_mail, second_mail, seat)
+      }
+  )
 }
 
 // A player's orders are shown to whoever has their seat. So while a game lasts, no event gives a
