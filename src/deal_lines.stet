@@ -32,10 +32,9 @@ fn statuses(deals: [Deal], players: [Player]) -> Text {
 pub type Verdict { parties: List<Seat>, line: Text }
 
 pub fn verdict(deal: Deal, orders: Orders, players: [Player]) -> Verdict {
-  breaches = deal.breaches(orders)
-  breakers = deal.parties().filter_map(seat => {
-    crabs = breaches.filter(crab => crab.owner == seat).map(crab => "{crab}")
-    if crabs.is_empty() { none } else { "{players[seat].name} ({crabs.join(", ")})" }
+  breakers = deal.breakers(orders).map(seat => {
+    crabs = deal.breaches(seat, orders).map(crab => "{crab}")
+    "{players[seat].name} ({crabs.join(", ")})"
   })
 
   finding = if breakers.is_empty() { "kept" } else { "broken by {listed(breakers)}" }

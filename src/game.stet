@@ -41,6 +41,8 @@ pub fn Game.new(names: [Text]) -> Game {
 
 pub fn Game.orders_from(self, seat: Seat) -> Orders { @orders.only_from(seat) }
 
+pub spec fn Game.all_orders(self) -> Orders { @orders }
+
 // Whether two games are the same, but for one player's orders.
 pub spec fn Game.is_same_but_for(self, other: Game, seat: Seat) -> Bool {
   identical(self, Game { ..other, orders: @orders }) and every each: Seat {

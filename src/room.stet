@@ -1,5 +1,5 @@
 // A room, where a group gathers and plays one game after another.
-part recaps, secrecy, starts, proofs/secrecy
+part promises, recaps, secrecy, starts, proofs/secrecy
 
 import random
 import sha256
@@ -41,10 +41,16 @@ type Play { game: Game, countdown: Countdown, deals: Deals = Deals(), history: H
 
 // Returns what the room is told of the turn.
 fn Play.resolve_turn(edit self) -> Text {
-  claim @game.phase is not :ordering
+  claim @game.phase is not :ordering and @deals.all().is_empty()
   claim @history.last() is some(past)
     and past.report == result
     and @history == old @history + [past]
+
+  // Each agreed deal gets a verdict, on the orders that the turn is resolved from.
+  claim @history.last() is some(past)
+    and past.verdicts == (old @deals).all()
+      .filter(deal => deal.standing is :agreed)
+      .map(deal => deal_lines.verdict(deal, (old @game).all_orders(), @game.players))
 
   outcome = @game.resolve_turn()
   report = screen.report(outcome)

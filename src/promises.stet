@@ -1,0 +1,50 @@
+// Proves that nobody is held to a deal that they didn't accept. Nothing calls this code.
+part of room
+
+spec fn Room.deals(self) -> [Deal] {
+  if @play is some(play) { play.deals.all() } else { [] }
+}
+
+// Whether this event is that player's own offer of this very deal, or their acceptance of it.
+spec fn Room.is_consent(self, event: Event, seat: Seat, deal: Deal) -> Bool {
+  :act(name, :negotiate(dealing)) = event else return false
+  @members.get(seat)?.name == name and match dealing {
+    :offer(title, plan) =>
+      seat == deal.proposer and title == deal.title and is_permutation(deal.terms, plan)
+    :accept(proposer, title) => title == deal.title
+      and @play is some(play)
+      and play.game.players.get(deal.proposer)?.name == proposer
+    :decline(_, _) => false
+  }
+}
+
+// No event changes what was offered, and only a player's own consent counts as their acceptance.
+pub fn acceptance_needs_consent(edit room: Room, event: Event, now: MonotonicTime) fails nothing {
+  claim every at, deal in room.deals() {
+    before = (old room).deals().get(at)
+    (if before is some(was) { deal.is_same_offer(was) }) and every seat in deal.accepted_by {
+      (before is some(was) and was.accepted_by.has(seat))
+        or (old room).is_consent(event, seat, deal)
+    }
+  }
+
+  proof {
+    unfold Room.act
+    unfold Room.advance_if_all_finished
+    unfold Room.check_deadline
+    unfold Room.check_wait
+    unfold Room.end_phase
+    unfold Room.join
+    unfold Room.leave
+    unfold Room.lose_connection
+    unfold Room.mark_ready
+    unfold Room.negotiate
+    unfold Room.rejoin
+    unfold Room.start_game
+    unfold Room.start_or_wait
+    unfold apply_dealing
+  }
+
+  var post: Mail = []
+  _ = room.answer(event, now, edit post)
+}
