@@ -97,7 +97,7 @@ pub fn Deals.offer(edit self, proposer: Seat, title: Str, plan: [Step]) -> Deal 
     fail Refusal("A deal needs an order for another player's crab.")
   }
 
-  earlier = @offers.filter(deal => deal.proposer == proposer)
+  earlier = @involving(proposer).filter(deal => deal.proposer == proposer)
   if earlier.size >= max_offers {
     fail Refusal("You've already made {max_offers} offers this turn.")
   }

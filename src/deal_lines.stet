@@ -32,6 +32,8 @@ fn statuses(deals: [Deal], players: [Player]) -> Text {
 pub type Verdict { parties: List<Seat>, line: Text }
 
 pub fn verdict(deal: Deal, orders: Orders, players: [Player]) -> Verdict {
+  claim every seat: Seat { result.parties.has(seat) == deal.has_party(seat) }
+
   breakers = deal.breakers(orders).map(seat => {
     crabs = deal.breaches(seat, orders).map(crab => "{crab}")
     "{players[seat].name} ({crabs.join(", ")})"

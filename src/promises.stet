@@ -1,4 +1,5 @@
-// Proves that nobody is held to a deal that they didn't accept. Nothing calls this code.
+// Proves that nobody is held to a deal that they didn't accept, or hears of one that isn't theirs.
+// Nothing calls this code.
 part of room
 
 spec fn Room.deals(self) -> [Deal] {
@@ -47,4 +48,60 @@ pub fn acceptance_needs_consent(edit room: Room, event: Event, now: MonotonicTim
 
   var post: Mail = []
   _ = room.answer(event, now, edit post)
+}
+
+spec fn Room.deals_of(self, seat: Seat) -> [Deal] {
+  if @play is some(play) { play.deals.involving(seat) } else { [] }
+}
+
+spec fn Room.is_about(self, dealing: Dealing, seat: Seat, deal: Deal) -> Bool {
+  match dealing {
+    :offer(title, _) => title == deal.title and seat == deal.proposer
+    :accept(name, title) | :decline(name, title) => title == deal.title
+      and @play is some(play)
+      and play.game.players.get(deal.proposer)?.name == name
+  }
+}
+
+spec fn goes_to_parties(post: [Letter], deal: Deal, members: [Member]) -> Bool {
+  every letter in post {
+    any seat: Seat {
+      deal.has_party(seat) and members.get(seat)?.presence == :connected(letter.client)
+    }
+  }
+}
+
+type Reply = done(Deal) | refused(Refusal)
+
+inline fn reply(edit deals: Deals, game: Game, seat: Seat, dealing: Dealing) -> Reply {
+  :done(apply_dealing(edit deals, game, seat, dealing) catch refusal { return :refused(refusal) })
+}
+
+// A player's offer, accept or decline gets the same answer, whatever deals the others have.
+pub fn answers_hide_others_deals(
+  edit one: Deals,
+  edit two: Deals,
+  game: Game,
+  seat: Seat,
+  dealing: Dealing,
+) -> Bool fails nothing {
+  proved require one.involving(seat) == two.involving(seat)
+  claim result
+
+  proof {
+    unfold apply_dealing
+    unfold Deals.offer
+    unfold Deals.accept
+    unfold Deals.decline
+  }
+
+  reply(edit one, game, seat, dealing) == reply(edit two, game, seat, dealing)
+}
+
+// Nor do the others' deals change a player's screen, or what they're told has lapsed.
+pub proof fn screens_hide_others_deals(one: Play, two: Play, seat: Seat, now: MonotonicTime) {
+  require identical(one, Play { ..two, deals: one.deals })
+  require one.deals.involving(seat) == two.deals.involving(seat)
+
+  claim one.view(seat, now) == two.view(seat, now) and one.deal_news(seat) == two.deal_news(seat)
 }

@@ -227,6 +227,12 @@ pub fn Room.act(edit self, name: Str, action: Action, now: MonotonicTime, edit p
       and every letter in post[(old post).size..] { @is_client_of(name, letter.client) }
   }
 
+  // Trying a plan or listing deals changes nothing, and only the one who asked hears of it.
+  claim if action is :try_out(_) | :deals {
+    identical(self, old self)
+      and every letter in post[(old post).size..] { @is_client_of(name, letter.client) }
+  }
+
   seat = @seat_of(name)
   match action {
     :look => @members[seat].tell(@view(seat, now), edit post)
@@ -332,13 +338,27 @@ fn Room.whisper(self, sender: Str, receiver: Str, message: Str, edit post: Mail)
 fn Room.negotiate(edit self, seat: Seat, dealing: Dealing, edit post: Mail) {
   // Dealing changes nothing but the deals.
   claim @is_same_but_for_deals(old self)
+  claim if fails { identical(self, old self) and post == old post }
+
+  // Only the deal's parties hear of it, and everyone else's deals are as they were.
+  claim if succeeds {
+    any deal in @deals() {
+      @is_about(dealing, seat, deal)
+        and goes_to_parties(post[(old post).size..], deal, @members)
+        and every other: Seat {
+          deal.has_party(other) or @deals_of(other) == (old self).deals_of(other)
+        }
+    }
+  }
 
   edit play = @play else fail no_game()
-  deal = apply_dealing(edit play.deals, play.game, seat, dealing)
-  post += letters_about(deal, @members, play.game.players)
+  changed = apply_dealing(edit play.deals, play.game, seat, dealing)
+  post += letters_about(changed, @members, play.game.players)
 }
 
 fn letters_about(deal: Deal, members: [Member], players: [Player]) -> Mail {
+  claim goes_to_parties(result, deal, members)
+
   status = deal_lines.status(deal, players)
   var post: Mail = []
   for party in deal.parties() { members[party].tell(status, edit post) }
@@ -347,6 +367,13 @@ fn letters_about(deal: Deal, members: [Member], players: [Player]) -> Mail {
 
 // Once orders are open, every offer is agreed or has ended, so none can be accepted or declined.
 fn apply_dealing(edit deals: Deals, game: Game, seat: Seat, dealing: Dealing) -> Deal {
+  claim if succeeds { deals.all().has(result) }
+  claim if succeeds {
+    every other: Seat {
+      result.has_party(other) or deals.involving(other) == (old deals).involving(other)
+    }
+  }
+
   match dealing {
     :offer(title, plan) => {
       if game.phase is not :bargaining { fail Refusal("Deals are made only during bargaining.") }
