@@ -84,8 +84,8 @@ pub fn orders_stay_secret(
 
   // The search is too long unless it takes a few kinds of event at a time.
   match event {
-    :act(_, :look | :preview | :try_out(_) | :deals) =>
-      secret_in_screens(edit one, edit two, seat, event, now)
+    :act(_, :try_out(_) | :deals) => secret_in_planning(edit one, edit two, seat, event, now)
+    :act(_, :look | :preview) => secret_in_screens(edit one, edit two, seat, event, now)
     :act(_, :submit(_)) => secret_in_submissions(edit one, edit two, seat, event, now)
     :act(_, _) => secret_in_bargaining(edit one, edit two, seat, event, now)
     :rejoin(_, _, _) => secret_in_rejoining(edit one, edit two, seat, event, now)
@@ -103,12 +103,21 @@ inline fn keeps_secret(
   var first_mail: Mail = [], second_mail: Mail = []
   first = one.answer(event, now, edit first_mail)
   second = two.answer(event, now, edit second_mail)
-  proof_only(
-    first == second
-      and if one.is_taking_orders() or two.is_taking_orders() {
-        one.is_same_but_for(two, seat) and one.hides_from_others(first_mail, second_mail, seat)
-      }
-  )
+  proof_only(first == second and is_still_secret(one, two, seat, first_mail, second_mail))
+}
+
+spec fn is_still_secret(
+  one: Room,
+  two: Room,
+  seat: Seat,
+  first: [Letter],
+  second: [Letter],
+) -> Bool {
+  if one.is_taking_orders() or two.is_taking_orders() {
+    one.is_same_but_for(two, seat) and one.hides_from_others(first, second, seat)
+  } else {
+    true
+  }
 }
 
 // A player's orders are shown to whoever has their seat. So while a game lasts, no event gives a

@@ -1,6 +1,21 @@
 // The cases of `orders_stay_secret`.
 part of room
 
+fn secret_in_planning(
+  edit one: Room,
+  edit two: Room,
+  seat: Seat,
+  event: Event,
+  now: MonotonicTime,
+) -> ProofOnly<Bool> {
+  proved require one.is_taking_orders() and one.is_same_but_for(two, seat)
+  proved require event is :act(_, :try_out(_) | :deals)
+  claim result
+
+  proof unfold Room.act
+  keeps_secret(edit one, edit two, seat, event, now)
+}
+
 fn secret_in_screens(
   edit one: Room,
   edit two: Room,
@@ -9,13 +24,12 @@ fn secret_in_screens(
   now: MonotonicTime,
 ) -> ProofOnly<Bool> {
   proved require one.is_taking_orders() and one.is_same_but_for(two, seat)
-  proved require event is :act(_, :look | :preview | :try_out(_) | :deals)
+  proved require event is :act(_, :look | :preview)
   claim result
 
   proof {
     unfold Room.act
     unfold Room.view
-    cases event is :act(_, :look), event is :act(_, :preview), event is :act(_, :deals)
     if one.play is some(a) and two.play is some(b) { screens_hide_orders(a, b, seat, now) }
   }
 
@@ -78,7 +92,15 @@ fn secret_in_rejoining(
     if one.play is some(a) and two.play is some(b) { screens_hide_orders(a, b, seat, now) }
   }
 
-  keeps_secret(edit one, edit two, seat, event, now)
+  var first_mail: Mail = [], second_mail: Mail = []
+  first = one.answer(event, now, edit first_mail)
+  second = two.answer(event, now, edit second_mail)
+
+  // Only the last letter, which is the screen, can differ.
+  prove first == second and one.is_same_but_for(two, seat)
+  prove first_mail.size == second_mail.size
+  prove every i in 0..first_mail.size - 1 { first_mail[i] == second_mail[i] }
+  proof_only(first == second and is_still_secret(one, two, seat, first_mail, second_mail))
 }
 
 fn secret_in_other_events(
