@@ -24,8 +24,8 @@ longest that each phase lasts. `--ready-time 1m` sets how long three or more rea
 the rest of the room, before the game starts without them. Those are the defaults.
 
 Games are kept in memory, so a restart ends them. The server is meant for a trusted network or a
-tunnel, for two reasons. Connections aren't encrypted, so anyone on the path can read orders, private
-messages and keys. And there's no limit on one address's rooms, so one machine can take them all.
+tunnel, for two reasons. Connections aren't encrypted, so anyone on the path can read orders, deals,
+private messages and keys. And there's no limit on one address's rooms, so one machine can take them all.
 
 Each player connects with any line-by-line client, such as `nc 127.0.0.1 4000`. Once ann, bob and cy
 have joined, a turn for whoever has the A crabs goes like this:
@@ -35,17 +35,23 @@ have joined, a turn for whoever has the A crabs goes like this:
 | `join ann` | enter the usual room. `join ann pier` would pick another. |
 | `ready` | start, once everyone in the room has typed it, or a minute after three have |
 | `tell bob Brace C3, and I'll owe you` | bargain in private. `say` talks to everyone. |
+| `try A3 climb left, B2 brace C3` | see what orders for anyone's crabs would do, if the rest grip |
+| `offer tower A3 climb left, B2 brace C3` | propose a deal for this turn to those crabs' owners |
+| `accept cy calm` | accept the offer that cy called calm. `decline cy calm` would end it. |
 | `ready` | finish bargaining |
 | `A3 climb left` | give an order. Others are `A2 brace B3`, `A3 pull C3` and `A1 grip`. |
 | `preview` | see what your orders do if everyone else grips |
 | `done` | seal them |
 
+Only a deal's parties hear of it. It binds nobody and gives no orders, but after the results they're
+told who broke it. `deals` lists your verdicts so far, and your open and agreed deals.
+
 `rules` prints [the rules](src/rules.txt), and `help` lists [the commands](src/help.txt).
 
 If you're cut off, connect again and type the `rejoin` line that you got when you joined. It shows the
-results of every turn so far. After the game, it also shows the final bucket, the scores and who won,
-until the room's next game starts or the room closes, which it does once nobody is left in it. Talk,
-public or private, isn't kept or shown again.
+results of every turn so far, each with the verdicts on your deals. After the game, it also shows the
+final bucket, the scores and who won, until the room's next game starts or the room closes, which it
+does once nobody is left in it. Talk, public or private, isn't kept or shown again.
 
 ## What's proved
 
@@ -80,12 +86,29 @@ public or private, isn't kept or shown again.
 
 - Giving an order changes only that player's own orders, and only they hear of it.
 - Until the turn is resolved, nothing sent to one player depends on another's orders. That covers
-  `look`, `preview`, refusals, the screen on rejoining, and all that's announced.
+  `look`, `preview`, `try`, `deals`, refusals, the screen on rejoining, and all that's announced.
 - A turn is resolved only once its time is up, or everyone who's still waited for is marked as done.
 - A private message is addressed only to its sender and its receiver, and leaves no trace in the room
   for a later screen to show.
 - During a game, a seat passes to another connection only by `rejoin` with that seat's name and key.
   That the right key always works is only tested.
+
+**Plans and deals:**
+
+- A list of orders passes its check just when each is allowed and no crab is named twice. A `try`
+  changes nothing in the room, and only its sender hears of it. What it shows is only tested.
+- A deal is agreed just when its proposer and the owner of every crab that it orders have accepted.
+  Only a player's own `offer` of those orders, or `accept` of that name and title, counts as accepting.
+  An offer's orders never change, and no two offers in a turn have the same proposer and title.
+- Just the agreed deals get verdicts, on the orders that the turn was resolved from. A player, and
+  a crab, is found to have broken one just when an order differed from the one promised. Putting that
+  into words is only tested.
+- Offering, accepting and declining change nothing but the deals, so they leave the bucket, the
+  orders and the scores alone. A turn's outcome comes from just the bucket and the orders.
+- They're told only to that deal's parties, and leave everyone else's deals as they were. The answer
+  that you get to one, even a refusal, doesn't depend on deals that you're no party to. Nor does your
+  screen, or what you're told has lapsed. That the same goes for verdicts, `deals` and the past turns
+  in a `rejoin` is only tested, and so is that every party does get each line.
 
 **Starting a game:**
 
@@ -97,22 +120,23 @@ public or private, isn't kept or shown again.
 
 **Past turns:**
 
-- A game's history starts empty, and each turn adds the very report that everyone connected was sent.
-  Nothing else changes it until the next game starts, so it holds no talk and no open orders. That
-  `rejoin` shows all of it, in order, is only tested.
+- A game's history starts empty, and each turn adds the very report that everyone connected was sent,
+  with the verdicts on its deals. Nothing else changes it until the next game starts, so it holds no
+  talk and no open orders. That `rejoin` shows every report, in order, is only tested.
 - A `rejoin` without a member's name and key changes nothing in the room, and sends its members
   nothing. It's shown nothing unless its name and key were kept with the last game, and never during
   a game. That those kept are that game's players' is only tested.
 
-The claims on orders, secrets, starts and past turns say nothing of a call that panics, or of how long
-a reply takes. The last three cover the events that src/secrecy.stet lists. That the timer does nothing
-else to a room is only tested.
+The claims on orders, secrets, deals, starts and past turns say nothing of a call that panics, or of how
+long a reply takes. The last four cover the events that src/secrecy.stet lists. That the timer does
+nothing else to a room is only tested.
 
 ## What's only tested
 
 - Which pile a fallen crab lands on, the words of the explanations, the picture, and how games end.
 - That a line is read as the order it spells and is run for the player who typed it, and that mail
   reaches the right connection.
+- When dealing is allowed, and the order in which deals, crabs and players are listed.
 - Rooms, screens, time limits, rejoining and floods, and that none of them panics. If a room does
   panic when its time runs out, it's closed and the others carry on.
 
@@ -122,3 +146,5 @@ and compares what the others are sent. It also has players come and go at random
 game starts, who's in it and what each `rejoin` shows. Other tests use examples, games played in a
 mirror, and the real server on a simulated network. test/games.py plays forty games at once on the
 built server, and checks the crabs, the scores and the past results from what the players are shown.
+It also plays a game with the most and longest deals that the rules allow. src/room.tests compares deals
+with a plain model, and plays whole games with and without the deals that one player is no party to.
