@@ -69,6 +69,7 @@ fn secret_in_bargaining(
     unfold Room.negotiate
     unfold Room.whisper
     unfold apply_dealing
+    cases event is :act(_, :negotiate(_))
   }
 
   keeps_secret(edit one, edit two, seat, event, now)
@@ -96,9 +97,10 @@ fn secret_in_rejoining(
   first = one.answer(event, now, edit first_mail)
   second = two.answer(event, now, edit second_mail)
 
-  // Only the last letter, which is the screen, can differ.
   prove first == second and one.is_same_but_for(two, seat)
   prove first_mail.size == second_mail.size
+
+  // Only the last letter, which is the screen, can differ.
   prove every i in 0..first_mail.size - 1 { first_mail[i] == second_mail[i] }
   proof_only(first == second and is_still_secret(one, two, seat, first_mail, second_mail))
 }
