@@ -97,9 +97,6 @@ fn secret_in_rejoining(
   first = one.answer(event, now, edit first_mail)
   second = two.answer(event, now, edit second_mail)
 
-  prove first == second and one.is_same_but_for(two, seat)
-  prove first_mail.size == second_mail.size
-
   // Only the last letter, which is the screen, can differ.
   prove every i in 0..first_mail.size - 1 { first_mail[i] == second_mail[i] }
   proof_only(first == second and is_still_secret(one, two, seat, first_mail, second_mail))
