@@ -1,7 +1,7 @@
 # Notes
 
 ## Open questions
-- Should the five offers be counted separately for each player who receives them? As the ticket has it, they're counted together, so someone who gets five from bob can tell that he made no others that turn. And bob's offer to me is refused if he has used its title, or all five, on others. Only bob hears that, so rule 11 is taken to be about the offers that are made.
+- Should a record count deals that its reader is no party to? The ticket counts a deal for each of its parties, but a record that everyone saw alike would tell cy that ann and bob had a deal, and who broke it. Rule 11 forbids that, and the ticket doesn't lift it. So my scoreboard counts only my own deals, and bob's record may look better to me than it does to someone he betrayed. Public records would need an exception to rule 11.
 
 ## What must always hold
 1. After every turn, each crab in the bucket rests on the floor or on a supported crab, one to a space.
@@ -17,6 +17,8 @@
 11. Nothing that I'm sent, not even a refusal, depends on an offer or a deal that I'm no party to.
 12. A deal is agreed only when every party has accepted those very orders, and I'm named as breaking it just when one of my crabs' orders differed from it.
 13. The same orders give the same results and scores, whatever was tried, offered or agreed.
+14. A record agrees with the verdicts: no deal is counted twice, and none counts against a player whom its verdict didn't name.
+15. Records change no score and no winner.
 
 ## Other rules that a player would notice
 - Nothing extends the wait for a game. It's called off if fewer than three ready members remain, and a later one has its full length. It's announced once, in seconds that are rounded up, with a warning 20 seconds before its end if it's longer than that.
@@ -30,11 +32,13 @@
 - The orders in a `try` or an `offer` are refused whole, for the first of them that names a crab again or isn't allowed where its crab stands. So is a list with a stray comma.
 - `try` and `deals` work at any time in a game. `offer`, `accept` and `decline` work only during bargaining, even after `ready`.
 - A deal's parties are its proposer, who has thereby accepted, and the owners of the crabs that it gives orders to, connected or not. There must be at least two. Being braced or pulled doesn't make a crab's owner a party.
-- Each player may make five offers a turn, with different titles, which are spelled as names are. Declined offers count and keep their titles, and refused ones don't.
+- Each player may make five offers a turn in all, with different titles, whoever receives them. Titles are spelled as names are. Declined offers count and keep their titles, and refused ones don't. Rule 11 is about the offers that are made, and not what can be guessed from this limit.
 - Each party accepts once. Any party may decline until the deal is agreed, even its proposer or one who has accepted. Offers that aren't agreed lapse when orders open.
 - In a game, accepting or declining a deal that doesn't exist, has ended or isn't mine gets "You have no such offer.", in either phase.
 - A deal is for one turn, and its verdict comes right after that turn's results. A crab keeps its part if the order that counted for it is the one promised, whether or not it worked. No order means grip.
 - Deals are listed in the order offered, their orders by crab, and players in order of seat. The screen lists my open and agreed deals just before the prompt.
+- Every scoreboard gives each player's record, after the points and before any "ready" or "done", as in "kept 1 of 3 deals" or "kept 0 of 1 deal". It counts this game's deals that have a verdict, and that both that player and the reader were party to, connected or not. With none to count, the line has no record.
+- A party kept a deal unless its verdict names them, even if another broke it or it gave their crabs no order. Breaking one deal with several crabs is one broken deal.
 - `ready` and `done` can't be taken back, and everyone sees who has typed them.
 - When time runs out, the orders given so far count, sealed or not. There's a warning 20 seconds before.
 - A player who's cut off in a game is waited for, for up to two minutes, though each phase still ends on time. One who quits isn't waited for. Their crabs stay, and grip once their orders have run out, and `rejoin` with their key gives the seat back.
