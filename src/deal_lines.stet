@@ -1,4 +1,4 @@
-// Puts deals into words, for their parties.
+// Puts deals into words, and counts who kept them, for their parties.
 import ./crab { Seat }
 import ./deal { Deal }
 import ./explain { listed }
@@ -28,24 +28,34 @@ fn statuses(deals: [Deal], players: [Player]) -> Text {
   deals.map(deal => "{status(deal, players)}\n").join("")
 }
 
-// Whether a deal was kept. The line is private, so it can only be asked for by seat.
-pub type Verdict { parties: List<Seat>, line: Text }
+// Whether a deal was kept. The fields are private, so it can only be asked about by seat.
+pub type Verdict { parties: List<Seat>, breakers: List<Seat>, line: Text }
 
 pub fn verdict(deal: Deal, orders: Orders, players: [Player]) -> Verdict {
   claim every seat: Seat { result.parties.has(seat) == deal.has_party(seat) }
 
-  breakers = deal.breakers(orders).map(seat => {
+  breakers = deal.breakers(orders)
+  named = breakers.map(seat => {
     crabs = deal.breaches(seat, orders).map(crab => "{crab}")
     "{players[seat].name} ({crabs.join(", ")})"
   })
 
-  finding = if breakers.is_empty() { "kept" } else { "broken by {listed(breakers)}" }
-  Verdict { parties: deal.parties(), line: "{heading(deal, players)}{finding}." }
+  finding = if breakers.is_empty() { "kept" } else { "broken by {listed(named)}" }
+  Verdict { parties: deal.parties(), breakers, line: "{heading(deal, players)}{finding}." }
 }
 
 // The verdicts on one player's deals, a line each.
 pub fn own_verdicts(verdicts: [Verdict], seat: Seat, prefix: Str = "") -> Text {
   verdicts.filter(each => each.parties.has(seat)).map(each => "{prefix}{each.line}\n").join("")
+}
+
+// Whether a player was party to this deal, as far as the viewer may know.
+pub fn Verdict.counts_for(self, seat: Seat, viewer: Seat) -> Bool {
+  @parties.has(viewer) and @parties.has(seat)
+}
+
+pub fn Verdict.counts_as_kept(self, seat: Seat, viewer: Seat) -> Bool {
+  @counts_for(seat, viewer) and not @breakers.has(seat)
 }
 
 fn heading(deal: Deal, players: [Player]) -> Text {

@@ -61,7 +61,7 @@ fn Play.resolve_turn(edit self) -> Text {
 }
 
 fn Play.view(self, seat: Seat, now: MonotonicTime) -> Text {
-  screen.overview(@game, seat, @deals.involving(seat), @countdown.deadline - now)
+  screen.overview(@game, @history, seat, @deals.involving(seat), @countdown.deadline - now)
 }
 
 // What became of a player's deals as this phase began.
@@ -79,7 +79,7 @@ type PastGame { game: Game, history: History, seated: List<Member> }
 // Returns none unless the name and key are those of one of its players.
 fn PastGame.recap(self, name: Str, key: Str, is_in_room: Bool) -> Text? {
   seat = try seat_with_key(@seated, name, key)
-  screen.past_results(@history, seat) + screen.last_overview(@game, seat, is_in_room)
+  screen.past_results(@history, seat) + screen.last_overview(@game, @history, seat, is_in_room)
 }
 
 // Someone who goes in the middle of a game keeps their seat. The others wait for one who was cut

@@ -366,6 +366,110 @@ test "deals lists a player's verdicts and then their live deals, and a new game 
   expect scene.ask(ann, "deals") == "You have no deals."
 }
 
+// Has one player make an offer, and the other two accept it if they're parties.
+fn Scene.agree(edit self, proposer: Seat, title: Str, terms: Str) {
+  @send(proposer, "offer {title} {terms}")
+  @all_send("accept {names[proposer]} {title}")
+}
+
+const calm_terms = "A3 grip, B3 grip, C3 grip"
+
+// Ends the turn with just these orders, and leaves only the mail about its end to be read.
+fn Scene.play_turn(edit self, orders: Str = "") {
+  @time_out()
+  @post.clear()
+  @order(orders)
+  @time_out()
+}
+
+fn scoreboard(shown: Str) -> List<Text> {
+  shown.lines().filter(line => line.contains(" point")).map(line => "{line}")
+}
+
+// What follows "kept" on each line of the scoreboard.
+fn records(shown: Str) -> List<Text> {
+  scoreboard(shown).map(line => "{line.cut_text(", kept ").1 else ""}")
+}
+
+const no_records: List<Text> = ["  A ann (you): 0 points", "  B bob: 0 points", "  C cy: 0 points"]
+
+test "a deal is on the scoreboard once it has its verdict, before any ready or done" {
+  var scene = Scene()
+  scene.agree(ann, "calm", calm_terms)
+  for _ in 0..2 {
+    expect scoreboard(scene.ask(ann, "look")) == no_records
+    scene.time_out()
+  }
+
+  expect scoreboard(scene.receive(ann)) == [
+    "  A ann (you): 0 points, kept 1 of 1 deal",
+    "  B bob: 0 points, kept 1 of 1 deal",
+    "  C cy: 0 points, kept 1 of 1 deal",
+  ]
+
+  for word in ["ready", "done"] {
+    scene.send(bob, word)
+    expect scoreboard(scene.ask(ann, "look"))[bob] == "  B bob: 0 points, kept 1 of 1 deal, {word}"
+    scene.time_out()
+    expect records(scene.receive(ann)) == to_all("1 of 1 deal")
+  }
+}
+
+test "a deal counts once against a player who broke it with two crabs, and not against the rest" {
+  var scene = Scene()
+  scene.agree(ann, "tower", "A3 climb left, B2 brace C3, B3 grip, C3 grip")
+  scene.play_turn("A3 climb left, B3 pull A3")
+  shown = scene.receive(ann)
+  expect shown.contains("A3 is pulled loose")
+  expect shown.contains("Deal ann tower: broken by bob (B2, B3).")
+  expect records(shown) == ["1 of 1 deal", "0 of 1 deal", "1 of 1 deal"]
+}
+
+test "a proposer keeps a deal that gives her own crabs no order" {
+  var scene = Scene()
+  scene.agree(ann, "still", "B3 grip, C3 grip")
+  scene.play_turn("B3 climb right, C3 climb right")
+  expect records(scene.receive(ann)) == ["1 of 1 deal", "0 of 1 deal", "0 of 1 deal"]
+}
+
+test "a record adds up each deal of each turn" {
+  var scene = Scene()
+  scene.agree(ann, "calm", calm_terms)
+  scene.agree(bob, "go", "A3 grip, B3 climb right, C3 grip")
+  scene.play_turn("B3 climb right")
+  expect records(scene.receive(ann)) == ["2 of 2 deals", "1 of 2 deals", "2 of 2 deals"]
+
+  scene.agree(ann, "calm", calm_terms)
+  scene.play_turn()
+  expect records(scene.receive(ann)) == ["3 of 3 deals", "2 of 3 deals", "3 of 3 deals"]
+}
+
+test "offers that were declined or lapsed are in no record" {
+  var scene = Scene()
+  scene.send(ann, "offer one B3 grip, C3 grip")
+  scene.send(ann, "offer two B2 grip, C2 grip")
+  for title in ["one", "two"] { scene.send(bob, "accept ann {title}") }
+  scene.send(cy, "decline ann one")
+  scene.play_turn()
+  expect scoreboard(scene.receive(ann)) == no_records
+}
+
+test "a scoreboard counts only the deals that its reader was party to" {
+  var scene = with_tower_deal()
+  scene.play_turn("A3 climb left")
+  for seat in [ann, bob] {
+    expect records(scene.receive(seat)) == ["1 of 1 deal", "0 of 1 deal", ""]
+  }
+
+  expect records(scene.receive(cy)) == ["", "", ""]
+
+  scene.agree(cy, "stay", "B3 grip")
+  scene.play_turn()
+  expect records(scene.receive(ann)) == ["1 of 1 deal", "0 of 1 deal", ""]
+  expect records(scene.receive(bob)) == ["1 of 1 deal", "1 of 2 deals", "1 of 1 deal"]
+  expect records(scene.receive(cy)) == ["", "1 of 1 deal", "1 of 1 deal"]
+}
+
 fn Scene.game(self) -> Game { @room.play?.game else panic("the game is over") }
 
 // A plain model of a deal. Its terms are as they're shown, such as "B2 brace C3", and in order.
@@ -491,6 +595,12 @@ test "deals go as a plain model says" (seed: u64) {
   }
 }
 
+fn without_deals(shown: Str) -> List<Str> {
+  shown.lines()
+    .filter(line => not line.starts_with("Deal "))
+    .map(line => line.cut_text(", kept ").0)
+}
+
 // Three rooms get the same orders. The first has all the dealing, the second only what one player
 // types or is a party to, and the third has none.
 test "others' deals change nothing that a player is sent, and no deal changes the game" (
@@ -522,7 +632,7 @@ test "others' deals change nothing that a player is sent, and no deal changes th
       expect scenes[0].receive(viewer) == scenes[1].receive(viewer)
       recaps = List.filled_by(3, i => scenes[i].rejoin(viewer))
       expect recaps[0] == recaps[1]
-      expect recaps[0].lines().filter(line => not line.starts_with("Deal ")) == recaps[2].lines()
+      expect without_deals(recaps[0]) == recaps[2].lines()
     }
   }
 }

@@ -23,18 +23,27 @@ pub fn start_notice(wait: Duration) -> Text {
 }
 
 // The whole game, as one player sees it.
-pub fn overview(game: Game, seat: Seat, own_deals: [Deal], time_left: Duration) -> Text {
-  board(game, seat) + deal_lines.live(own_deals, game.players) + prompt(game, seat, time_left)
+pub fn overview(
+  game: Game,
+  history: History,
+  seat: Seat,
+  own_deals: [Deal],
+  time_left: Duration,
+) -> Text {
+  board(game, history, seat)
+    + deal_lines.live(own_deals, game.players)
+    + prompt(game, seat, time_left)
 }
 
 // A game that's over, as one of its players sees it later.
-pub fn last_overview(game: Game, seat: Seat, is_in_room: Bool) -> Text {
+pub fn last_overview(game: Game, history: History, seat: Seat, is_in_room: Bool) -> Text {
   :over(ending) = game.phase else panic("the game is over")
-  board(game, seat) + game_over(game, ending, is_in_room)
+  board(game, history, seat) + game_over(game, ending, is_in_room)
 }
 
-fn board(game: Game, seat: Seat) -> Text {
-  "\n== Turn {game.turn} of {max_turns} ==\n{draw(game.bucket)}\n{scoreboard(game, seat)}\n"
+fn board(game: Game, history: History, seat: Seat) -> Text {
+  scores = scoreboard(game, history, seat)
+  "\n== Turn {game.turn} of {max_turns} ==\n{draw(game.bucket)}\n{scores}\n"
 }
 
 // What the room is told of a turn.
@@ -92,12 +101,27 @@ pub fn forecast(bucket: Bucket, orders: Orders) -> Text {
   "\n== If every other crab grips ==\n{story(outcome).join("\n")}\n{draw(outcome.bucket)}"
 }
 
-fn scoreboard(game: Game, viewer: Seat) -> Text {
+data Record { kept: Int, deals: Int }
+
+// A player's record, in just the deals that the viewer was party to, since the rest are secret.
+fn record_of(history: History, seat: Seat, viewer: Seat) -> Record {
+  Record {
+    kept: history.sum(past => past.verdicts.count(each => each.counts_as_kept(seat, viewer))),
+    deals: history.sum(past => past.verdicts.count(each => each.counts_for(seat, viewer))),
+  }
+}
+
+fn scoreboard(game: Game, history: History, viewer: Seat) -> Text {
   var lines = List<Text>()
   for seat, player in game.players {
     var line = "  {seat_letter(seat)} {player.name}"
     if seat == viewer { line.add(" (you)") }
     line.add(": {player.score.with_noun("point", "points")}")
+    record = record_of(history, seat, viewer)
+    if record.deals > 0 {
+      line.add(", kept {record.kept} of {record.deals.with_noun("deal")}")
+    }
+
     if player.has_finished {
       line.add(if game.phase is :bargaining { ", ready" } else { ", done" })
     }
