@@ -2,7 +2,7 @@
 import ./command
 import ./helpers { random_orders }
 
-const names = ["ann", "bob", "cy"]
+const names = ["ann", "bob", "cy", "dee", "eve", "fay", "gus"]
 
 // Each of these is a player's seat, and also the number of their client.
 const ann = 0
@@ -12,10 +12,10 @@ const cy = 2
 // A room, and the mail that its players have yet to read.
 type Scene { room: Room, post: Mail = [], now: MonotonicTime }
 
-// The bargaining of turn 1. The piles are A1 B2 C3, B1 C2 A3, C1 A2 B3 and an empty one.
-fn Scene.new() -> Scene {
+// The bargaining of turn 1. For three, the piles are A1 B2 C3, B1 C2 A3, C1 A2 B3 and an empty one.
+fn Scene.new(players: Int = 3) -> Scene {
   now = Clock.monotonic()
-  members = List.filled_by(3, seat => Member {
+  members = List.filled_by(players, seat => Member {
     name: names[seat],
     key: "key",
     presence: :connected(ClientId(seat)),
@@ -51,7 +51,7 @@ fn Scene.ask(edit self, seat: Seat, line: Str) -> Text {
 }
 
 fn Scene.all_send(edit self, line: Str) {
-  for seat in [ann, bob, cy] { @send(seat, line) }
+  for seat in 0..@room.members.size { @send(seat, line) }
 }
 
 test "a try plays out just the orders that it names, for its sender alone" {
@@ -366,7 +366,7 @@ test "deals lists a player's verdicts and then their live deals, and a new game 
   expect scene.ask(ann, "deals") == "You have no deals."
 }
 
-// Has one player make an offer, and the other two accept it if they're parties.
+// Has one player make an offer, and the others accept it if they're parties.
 fn Scene.agree(edit self, proposer: Seat, title: Str, terms: Str) {
   @send(proposer, "offer {title} {terms}")
   @all_send("accept {names[proposer]} {title}")
@@ -470,6 +470,63 @@ test "a scoreboard counts only the deals that its reader was party to" {
   expect records(scene.receive(cy)) == ["", "1 of 1 deal", "1 of 1 deal"]
 }
 
+test "a record outlasts a quit and the game's end, but isn't carried into the next game" {
+  var scene = Scene()
+  scene.agree(ann, "calm", calm_terms)
+  if each(true, false) {
+    scene.room.leave("bob", scene.now, edit scene.post)
+  } else {
+    scene.room.lose_connection("bob", scene.now, edit scene.post)
+  }
+
+  scene.time_out(4)
+  expect records(scene.ask(ann, "look")) == to_all("1 of 1 deal")
+  expect scoreboard(scene.rejoin(bob))[bob] == "  B bob (you): 0 points, kept 1 of 1 deal"
+
+  scene.time_out(18)
+  scene.agree(ann, "calm", calm_terms)
+  scene.play_turn("B3 climb right")
+  var screens = [ann, bob, cy].map(seat => scene.receive(seat))
+  screens.push(scene.rejoin(bob))
+
+  // ann now looks in from outside, and the others' places in the room are no longer their seats.
+  scene.room.leave("ann", scene.now, edit scene.post)
+  for seat in [ann, bob, cy] { screens.push(scene.rejoin(seat)) }
+  for shown in screens {
+    expect records(shown) == ["2 of 2 deals", "1 of 2 deals", "2 of 2 deals"]
+    expect shown.contains("Nobody got out, so nobody wins.")
+  }
+
+  scene.room.join("ann", "key", ClientId(ann), scene.now, edit scene.post)
+  scene.all_send("ready")
+  for seat in [ann, bob, cy] { expect records(scene.receive(seat)) == ["", "", ""] }
+}
+
+test "a deal among seven counts for each of them" {
+  var scene = Scene(players: 7)
+  scene.agree(ann, "all", "B3 grip, C3 grip, D3 grip, E3 grip, F3 climb right, G3 grip")
+  scene.play_turn()
+  kept = "1 of 1 deal"
+  for seat in 0..7 {
+    expect records(scene.receive(seat)) == [kept, kept, kept, kept, kept, "0 of 1 deal", kept]
+  }
+}
+
+test "a player with the worst record still scores and wins" {
+  var scene = Scene()
+  scene.agree(ann, "stay", "A3 grip, B1 grip, C1 grip")
+  scene.play_turn("A3 climb left, B2 brace C3")
+  scene.play_turn("A3 climb up, B2 brace C3")
+  for _ in 3..=12 { scene.play_turn() }
+  shown = scene.receive(ann)
+  expect shown.contains("ann wins!")
+  expect scoreboard(shown) == [
+    "  A ann (you): 4 points, kept 0 of 1 deal",
+    "  B bob: 1 point, kept 1 of 1 deal",
+    "  C cy: 1 point, kept 1 of 1 deal",
+  ]
+}
+
 fn Scene.game(self) -> Game { @room.play?.game else panic("the game is over") }
 
 // A plain model of a deal. Its terms are as they're shown, such as "B2 brace C3", and in order.
@@ -500,6 +557,22 @@ fn Promise.verdict(self, given: [Text]) -> Text {
   }
 
   "Deal {@name}: " + if breakers == [] { "kept." } else { "broken by {in_words(breakers)}." }
+}
+
+// The record that a player would work out by counting names in the verdicts on their deals.
+fn counted_by_hand(verdicts: [(Promise, Text)], seat: Int) -> Text {
+  var kept = 0, deals = 0
+  for (promise, verdict) in verdicts {
+    if not promise.parties.has(seat) { continue }
+    deals += 1
+    if not verdict.contains(" {names[seat]} (") { kept += 1 }
+  }
+
+  match deals {
+    0 => ""
+    1 => "{kept} of 1 deal"
+    else => "{kept} of {deals} deals"
+  }
 }
 
 // An order for every crab, sorted by crab.
@@ -560,7 +633,7 @@ fn Scene.deal_lines(edit self, seat: Seat) -> List<Text> {
 }
 
 test "deals go as a plain model says" (seed: u64) {
-  var scene = Scene(), rng = random.new(seed)
+  var scene = Scene(), rng = random.new(seed), told = List.filled(3, List<(Promise, Text)>())
   for _ in 0..3 {
     var promises = List<Promise>()
     choices = List.filled_by(2, _ => any_orders(scene.game(), edit rng))
@@ -591,6 +664,12 @@ test "deals go as a plain model says" (seed: u64) {
     for seat in [ann, bob, cy] {
       own = promises.filter(promise => promise.parties.has(seat) and promise.waiting == [])
       expect scene.verdicts(seat) == own.map(promise => promise.verdict(choices[0]))
+      for promise in own { told[seat].push((promise, promise.verdict(choices[0]))) }
+    }
+
+    for reader, verdicts in told {
+      expect records(scene.ask(reader, "look"))
+        == [ann, bob, cy].map(seat => counted_by_hand(verdicts, seat))
     }
   }
 }

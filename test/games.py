@@ -160,11 +160,16 @@ async def play_with_most_deals():
             for shown in await all_send(players, "deals\n" * 30 + "try", "!"):
                 assert shown.startswith(listed * 30 + "! Type it like this"), shown[-200:]
 
+            for shown in await all_send(players, "look\n" * 30 + "try", "!"):
+                assert shown.count(": 0 points, kept 0 of 385 deals\n") == 7 * 30, shown[-900:]
+
         for proposer, title in deals:
             await agree(players, proposer, title, terms)
         await all_send(players, "ready", "Your orders")
         screens = await all_send(players, "done", "BARGAIN", "GAME OVER")
         assert all(f"== Results =={report}== Turn" in screen for screen in screens), screens
+        record = f": 0 points, kept 0 of {turn * len(deals)} deals\n"
+        assert all(screen.count(record) == 7 for screen in screens), screens
 
     await check_recap(players[1], [report] * 12, screens[1])
     for player in players:
