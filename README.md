@@ -46,6 +46,10 @@ have joined, a turn for whoever has the A crabs goes like this:
 Only a deal's parties hear of it. It binds nobody and gives no orders, but after the results they're
 told who broke it. `deals` lists your verdicts so far, and your open and agreed deals.
 
+The scoreboard counts those verdicts into a record for each player, as in `B bob: 1 point, kept 1 of 3
+deals`. That means bob was party to three of your deals in this game, and was named as breaking two.
+His deals without you stay secret, so another player may see a different record for him.
+
 `rules` prints [the rules](src/rules.txt), and `help` lists [the commands](src/help.txt).
 
 If you're cut off, connect again and type the `rejoin` line that you got when you joined. It shows the

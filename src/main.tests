@@ -755,7 +755,8 @@ test "help, the rules and the bargaining prompt tell of plans and deals" with sc
       expect help.contains("\n  {word} ") and prompt.contains(word)
     }
 
-    expect send("ann", "rules").contains("A deal binds nobody")
+    rules = send("ann", "rules")
+    expect rules.contains("A deal binds nobody") and rules.contains("each player's RECORD")
   })
 }
 

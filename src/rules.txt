@@ -40,5 +40,9 @@ A deal binds nobody: it gives no order, forbids none and scores nothing, so you
 still have to give your orders. After the results, its parties are told who
 broke it. A crab keeps its part if it had the promised order, even if it failed.
 
+The scoreboard shows each player's RECORD: of your past deals in this game that
+they were party to, how many they kept. A party kept a deal unless they were
+named as breaking it, and records change no score.
+
 The game ends after 12 turns, when a player's last crab is out, or when fewer
 than four crabs are left. The most points wins. If nobody got out, nobody wins.
