@@ -30,9 +30,19 @@ fn statuses(deals: [Deal], players: [Player]) -> Text {
 
 // Whether a deal was kept. The fields are private, so it can only be asked about by seat.
 pub type Verdict { parties: List<Seat>, breakers: List<Seat>, line: Text }
+  claim every seat in @breakers { @parties.has(seat) }
+
+pub spec fn Verdict.has_party(self, seat: Seat) -> Bool { @parties.has(seat) }
+
+pub spec fn Verdict.names(self, seat: Seat) -> Bool { @breakers.has(seat) }
 
 pub fn verdict(deal: Deal, orders: Orders, players: [Player]) -> Verdict {
   claim every seat: Seat { result.parties.has(seat) == deal.has_party(seat) }
+  claim every seat: Seat {
+    result.names(seat) == any term in deal.terms {
+      term.crab.owner == seat and orders.given_to(term.crab) != term.order
+    }
+  }
 
   breakers = deal.breakers(orders)
   named = breakers.map(seat => {

@@ -98,10 +98,18 @@ pub fn answers_hide_others_deals(
   reply(edit one, game, seat, dealing) == reply(edit two, game, seat, dealing)
 }
 
-// Nor do the others' deals change a player's screen, or what they're told has lapsed.
+// Nor do the others' deals, past or present, change a player's screen, or what they're told of
+// lapses and verdicts.
 pub proof fn screens_hide_others_deals(one: Play, two: Play, seat: Seat, now: MonotonicTime) {
-  require identical(one, Play { ..two, deals: one.deals })
+  require identical(one, Play { ..two, deals: one.deals, history: one.history })
+  require screen.have_same_verdicts(one.history, two.history, seat)
   require one.deals.involving(seat) == two.deals.involving(seat)
 
-  claim one.view(seat, now) == two.view(seat, now) and one.deal_news(seat) == two.deal_news(seat)
+  claim if one.view(seat, now) returns first and two.view(seat, now) returns second {
+    first == second
+  }
+
+  claim one.deal_news(seat) == two.deal_news(seat)
+
+  screen.board_hides_others_deals(one.game, one.history, two.history, seat)
 }

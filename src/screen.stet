@@ -12,9 +12,18 @@ import ./turn { Outcome, resolve }
 // What the room was told of a turn, and what the parties were told of its deals.
 pub data PastTurn { report: Text, verdicts: List<Verdict> }
 
+pub spec fn PastTurn.told_to(self, seat: Seat) -> [Verdict] {
+  @verdicts.filter(each => each.has_party(seat))
+}
+
 // Each turn that has been resolved, oldest first. They're frozen because a room is copied whenever
 // it changes.
 pub type History = List<Frozen<PastTurn>>
+
+// Whether one player was told the same verdicts in each turn of two histories.
+pub spec fn have_same_verdicts(one: History, two: History, seat: Seat) -> Bool {
+  one.size == two.size and every turn, past in one { past.told_to(seat) == two[turn].told_to(seat) }
+}
 
 pub fn start_notice(wait: Duration) -> Text {
   seconds = wait.ms().ceil_div(1000)
@@ -44,6 +53,14 @@ pub fn last_overview(game: Game, history: History, seat: Seat, is_in_room: Bool)
 fn board(game: Game, history: History, seat: Seat) -> Text {
   scores = scoreboard(game, history, seat)
   "\n== Turn {game.turn} of {max_turns} ==\n{draw(game.bucket)}\n{scores}\n"
+}
+
+// No board, during a game or after it, depends on deals that its viewer was no party to.
+pub proof fn board_hides_others_deals(game: Game, one: History, two: History, viewer: Seat) {
+  require have_same_verdicts(one, two, viewer)
+  claim board(game, one, viewer) == board(game, two, viewer)
+
+  prove every seat: Seat { record_of(one, seat, viewer) == record_of(two, seat, viewer) }
 }
 
 // What the room is told of a turn.
@@ -105,6 +122,14 @@ data Record { kept: Int, deals: Int }
 
 // A player's record, in just the deals that the viewer was party to, since the rest are secret.
 fn record_of(history: History, seat: Seat, viewer: Seat) -> Record {
+  // Each deal that the two were party to counts once.
+  claim result.deals
+    == history.sum(past => past.told_to(viewer).count(each => each.has_party(seat)))
+
+  // A player is blamed just as often as the viewer was told that they broke a deal.
+  claim result.deals - result.kept
+    == history.sum(past => past.told_to(viewer).count(each => each.names(seat)))
+
   Record {
     kept: history.sum(past => past.verdicts.count(each => each.counts_as_kept(seat, viewer))),
     deals: history.sum(past => past.verdicts.count(each => each.counts_for(seat, viewer))),
