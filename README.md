@@ -111,8 +111,12 @@ does once nobody is left in it. Talk, public or private, isn't kept or shown aga
   orders and the scores alone. A turn's outcome comes from just the bucket and the orders.
 - They're told only to that deal's parties, and leave everyone else's deals as they were. The answer
   that you get to one, even a refusal, doesn't depend on deals that you're no party to. Nor does your
-  screen, or what you're told has lapsed. That the same goes for verdicts, `deals` and the past turns
-  in a `rejoin` is only tested, and so is that every party does get each line.
+  screen, with its records, or the lapses and verdicts that you're told as a phase begins. That the
+  same goes for `deals`, the past turns in a `rejoin`, and a `rejoin` after the game is only tested,
+  and so is that every party does get each line.
+- The record that you see for a player counts each verdict on a deal that you were both party to,
+  once. Just those that found them to have broken it count against them. Putting the counts on the
+  scoreboard is only tested, and so is that a record never changes who wins.
 
 **Starting a game:**
 
@@ -151,4 +155,5 @@ game starts, who's in it and what each `rejoin` shows. Other tests use examples,
 mirror, and the real server on a simulated network. test/games.py plays forty games at once on the
 built server, and checks the crabs, the scores and the past results from what the players are shown.
 It also plays a game with the most and longest deals that the rules allow. src/room.tests compares deals
-with a plain model, and plays whole games with and without the deals that one player is no party to.
+and records with a plain model, and plays whole games with and without the deals that one player is no
+party to.
