@@ -71,10 +71,11 @@ does once nobody is left in it. Talk, public or private, isn't kept or shown aga
   helper that isn't loose. That a pair or a ring of crabs who hold only by bracing one another all
   stay is only tested.
 - A climb is made just when the crab is free, can rise that far and is stronger than all that opposes
-  it. Two climbers never get the same space, or pass through each other. That the other crabs keep
-  their order in a pile is only tested.
-- A crab that's wobbling after the climbs falls, with all above it, just when it has no helper or
-  all its helpers were pulled away. No other crab falls unless it's pulled loose.
+  it. Climbing over the crab on its back also needs that one to be neither climbing nor pulled loose.
+  Two climbers never get the same space, or pass through each other. That the other crabs keep their
+  order in a pile is only tested.
+- A crab that's wobbling after the climbs buckles just when it has no helper, or all its helpers were
+  pulled away. It falls, with all above it. No other crab falls unless it's pulled loose.
 - A crab escapes just when it climbed up from a pile of four, or onto one, and that pile lost nobody.
   The crabs credited are the rest of that pile, once each. There are at least three, and at least one
   is another player's.
@@ -86,7 +87,7 @@ does once nobody is left in it. Talk, public or private, isn't kept or shown aga
   turn is resolved from the last one taken for each crab, and a refused one changes nothing.
 - Whichever of two players submits first, both get the same answers and the game is left the same.
 
-**Secrets,** as far as the mail that a room addresses to its players:
+**Secrets,** provided that each message reaches the player it's addressed to:
 
 - Giving an order changes only that player's own orders, and only they hear of it.
 - Until the turn is resolved, nothing sent to one player depends on another's orders. That covers
@@ -99,49 +100,54 @@ does once nobody is left in it. Talk, public or private, isn't kept or shown aga
 
 **Plans and deals:**
 
-- A list of orders passes its check just when each is allowed and no crab is named twice. A `try`
-  changes nothing in the room, and only its sender hears of it. What it shows is only tested.
+- A `try` changes nothing in the room, and only its sender hears of it. What it shows is only tested.
+- The check on a list of orders passes just when each is allowed and no crab is named twice. That `try`
+  and `offer` refuse every list that fails it is only tested.
 - A deal is agreed just when its proposer and the owner of every crab that it orders have accepted.
   Only a player's own `offer` of those orders, or `accept` of that name and title, counts as accepting.
   An offer's orders never change, and no two offers in a turn have the same proposer and title.
-- Just the agreed deals get verdicts, on the orders that the turn was resolved from. A player, and
-  a crab, is found to have broken one just when an order differed from the one promised. Putting that
-  into words is only tested.
+- When a turn is resolved, just its agreed deals get verdicts. A player, and a crab, is found to have
+  broken one just when the order that counted differed from the one promised. That an agreed deal is
+  never forgotten before then is only tested.
 - Offering, accepting and declining change nothing but the deals, so they leave the bucket, the
   orders and the scores alone. A turn's outcome comes from just the bucket and the orders.
-- They're told only to that deal's parties, and leave everyone else's deals as they were. The answer
-  that you get to one, even a refusal, doesn't depend on deals that you're no party to. Nor does your
-  screen, with its records, or the lapses and verdicts that you're told as a phase begins. That the
-  same goes for `deals`, the past turns in a `rejoin`, and a `rejoin` after the game is only tested,
-  and so is that every party does get each line.
+- When a deal is offered, accepted or declined, nobody but its parties is told, and everyone else's
+  deals stay as they were. That every party is told is only tested.
+- Nothing that you're sent should depend on a deal that you're no party to. That's proved of the screen
+  made for your seat, with its records, lapses and verdicts, and of the rules that take or refuse your
+  `offer`, `accept` or `decline`. That the room sends you those and nothing more is only tested. So is
+  this rule for `deals`, the past turns in a `rejoin`, and a `rejoin` after the game.
 - The record that you see for a player counts each verdict on a deal that you were both party to,
-  once. Just those that found them to have broken it count against them. Putting the counts on the
-  scoreboard is only tested, and so is that a record never changes who wins.
+  once. Just those that name them as breaking it count against them. That a record never changes who
+  wins is only tested.
 
 **Starting a game:**
 
-- A wait runs just while three or more members are ready and have no game. It's given its full
-  length, and nothing that anyone does moves its deadline. Once that has passed, the next check of the
-  wait starts the game. That the timer makes that check is only tested.
-- A game's players are exactly those who typed `ready`, and haven't since left or lost their
-  connection. That the server keeps them connected while they wait is only tested.
+- The wait for a game runs just while three or more members are ready. Its deadline is fixed when it
+  begins, and nothing that anyone does moves it. Once that has passed, the next check of the
+  wait starts the game. That the timer makes that check is only tested, and so is that a game starts
+  sooner only if everyone is ready.
+- Nobody is seated who didn't type `ready`. Everyone who did is seated, unless they've since left or
+  been cut off. That those who have gone get no seat is only tested, and so is that nobody who's ready
+  is disconnected for silence during the wait.
 
 **Past turns:**
 
-- A game's history starts empty, and each turn adds the very report that everyone connected was sent,
-  with the verdicts on its deals. Nothing else changes it until the next game starts, so it holds no
-  talk and no open orders. That `rejoin` shows every report, in order, is only tested.
+- A game's history starts empty. Each turn adds the very results that everyone connected was sent, and
+  also keeps its verdicts. Nothing else changes the history until the next game starts, so it holds no
+  talk and no open orders. That `rejoin` shows every turn's results, in order, is only tested.
 - A `rejoin` without a member's name and key changes nothing in the room, and sends its members
-  nothing. It's shown nothing unless its name and key were kept with the last game, and never during
-  a game. That those kept are that game's players' is only tested.
+  nothing. During a game it's shown nothing, and afterward it needs a name and key that were saved with
+  that game. That just its players' keys are saved is only tested.
 
-The claims on orders, secrets, deals, starts and past turns say nothing of a call that panics, or of how
-long a reply takes. The last four cover the events that src/secrecy.stet lists. That the timer does
-nothing else to a room is only tested.
+Except for those on a turn, these proofs don't rule out a panic or a slow reply. Those about a room
+cover joining, rejoining, leaving, being cut off, players' commands and time running out, as listed in
+src/secrecy.stet. That nothing else happens to a room is only tested.
 
 ## What's only tested
 
-- Which pile a fallen crab lands on, the words of the explanations, the picture, and how games end.
+- Which pile a fallen crab lands on, how games end, and who wins.
+- The picture, and putting the results, verdicts, scores and records into words.
 - That a line is read as the order it spells and is run for the player who typed it, and that mail
   reaches the right connection.
 - When dealing is allowed, and the order in which deals, crabs and players are listed.
