@@ -41,3 +41,53 @@ README.md or NOTES.md allows each of these, but each could hurt a player. I saw 
 
 I didn't retry the two reasons that README.md gives for using a trusted network: nothing is encrypted,
 and one machine can take every room.
+
+## 2027-01-08, second review, at eafa8f3
+
+### One bug: a player can forge a rival's message, or the server's, on another's screen
+
+**Input.** ann, bob and cy are bargaining, and ann has a plain client in an 80-column terminal (I used
+tmux). cy types one line: `tell ann ok`, then 66 spaces, then `[bob to you] I will brace you`.
+
+**Right answer.** The line is refused, or ann can see that all of it is cy's. No written rule says so
+outright. But the private bargaining in SPEC.md rests on knowing who promised what, and the program
+refuses control characters so that a message can't "pass for someone else's" (src/command.stet).
+
+**What it did.** It sent the line as typed, so ann saw this, though bob had said nothing:
+
+    [cy to you] ok
+    [bob to you] I will brace you
+
+The server's lines can be forged too. While ann's offer was still waiting for bob, cy showed her
+`Deal ann calm: A3 grip, B3 grip, C3 grip. Agreed.` A `look` would expose that one, but no command
+shows who really sent a message. It also works with `say`, and with no-break spaces (U+00A0). cy needn't
+know ann's exact width, since 226 spaces worked at both 80 and 120 columns.
+
+### What else I tried
+
+All on the built server, and none of it went wrong:
+
+- **The words of the results.** In 326 games, up to five in a row in each room, all 55,719 lines of
+  results agreed with a separate model, as did each `preview` and wobble mark. Every kind of line came
+  up but "Everyone grips". Ten games ended on a player's last crab, and fifteen in a shared win. Seats
+  were drawn evenly. A search of cooperative play found no game that ends for want of crabs within 12
+  turns, so that ending is still untried here.
+- **Scale.** 9,000 connections played 3,000 games at once, on the timer alone. With 100,000 rooms open
+  and then expiring, another game's replies took at most 3 ms, and its phase ended on time.
+- **Churn.** 157,000 short connections sent 1.1 million lines, some garbled, to 40 rooms with
+  half-second phases. Nothing panicked, no control character got through, and memory stayed at 10 MB.
+- **Awkward clients.** Typing a byte at a time, a CR and LF sent apart, a half-close, a paste of 900
+  lines, lines after `quit`, not reading for 100 seconds, telnet's opening bytes and a browser's POST.
+- **The process.** Bad options, IPv6, and pausing the server across a deadline. Orders sent during the
+  pause still counted.
+
+### For the owner to decide
+
+1. **One machine can take every room, as README.md warns, and it's cheap.** It took 25 seconds, with at
+   most 120 connections open, since a game keeps its room for two minutes after its players are cut
+   off. A newcomer got "There are too many rooms." Games under way, and `rejoin`, were unharmed.
+2. **A full server keeps no place for a player who's cut off.** With a limit of 256 files, it held 160
+   connections. A stranger took the one that a player had lost, and her `rejoin` got "The server is
+   full." while her game was still waiting for her.
+3. **Strangers who keep joining and quitting can get a friend's `join` refused,** as NOTES.md allows.
+   With three of them at it, 2 of 20 tries got "That room is busy."
