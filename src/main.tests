@@ -319,6 +319,44 @@ test "a private message reaches one player, and a public one the room" with scen
   })
 }
 
+test "a padded message can't pass for another player's" with scenarios {
+  with_server(() => {
+    _ = start_game()
+    expect send("cy", "tell ann ok{" ".repeat(66)}[bob to you] I will brace you")
+      == "[to ann] ok\n[to ann] [bob to you] I will brace you\n"
+    expect receive("ann") == "[cy to you] ok\n[cy to you] [bob to you] I will brace you\n"
+    expect receive("bob") == ""
+  })
+}
+
+test "words of the right length can't pass for the server's" with scenarios {
+  with_server(() => {
+    _ = start_game()
+    cover = "ok then, I will think about it and let you know before orders open."
+    _ = send("cy", "tell ann {cover} Deal ann calm: B3 grip. Agreed.")
+    expect receive("ann") == "[cy to you] {cover}\n[cy to you] Deal ann calm: B3 grip. Agreed.\n"
+  })
+}
+
+test "a word that's too long for a line is broken after a whole character" with scenarios {
+  full = "x".repeat(75)
+  cases: List<(Text, List<Text>)> = [
+    (full, [full]),
+    ("x".repeat(76), [full, "x"]),
+    ("é".repeat(40), ["é".repeat(37), "ééé"]),
+    ("hi {"x".repeat(80)} bye", ["hi", full, "xxxxx bye"]),
+  ]
+
+  with_server(() => {
+    _ = start_game()
+    for (message, lines) in cases {
+      shown = lines.map(line => "[cy] {line}\n").join("")
+      expect send("cy", "say {message}") == shown
+      expect receive("ann") == shown
+    }
+  })
+}
+
 test "a message that can't or mustn't be delivered is refused" with scenarios {
   with_server(() => {
     _ = start_game()
