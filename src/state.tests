@@ -421,3 +421,57 @@ test "whenever a player returns, they're shown just what the room was told of th
     }
   }
 }
+
+// Words of any length, with characters of every size and other blanks, between runs of spaces.
+fn random_message(edit rng: random.Rng) -> Text {
+  var message = ""
+  for _ in 0..=rng.below(40) {
+    for _ in 0..=rng.below([3, 12, 90][rng.below(3)]) {
+      message += ["x", "x", "x", "]", "é", "\u{a0}", "\u{3000}", "🦀"][rng.below(8)]
+    }
+
+    message += " ".repeat(1 + rng.below([1, 3, 90][rng.below(3)]))
+  }
+
+  message.first_bytes(978).trim_end()
+}
+
+// Checks that these lines are the whole message, each labeled and as full as 80 bytes allow.
+fn expect_talk(lines: [Str], label: Str, message: Str) {
+  var rest = message
+  for line in lines {
+    expect line.size <= 80 and line.starts_with(label) and not line.ends_with(" ")
+    words = line[label.size..]
+    expect rest.starts_with(words)
+    gap = rest.skip(words.size, " ") - words.size
+    rest = rest[words.size + gap..]
+    next_char = rest.char_list().first() else continue
+    if gap > 0 {
+      expect line.size + gap + rest.cut(' ').0.size > 80
+    } else {
+      expect line.size + next_char.utf8_size() > 80 and not words.has(' ')
+    }
+  }
+
+  expect rest == ""
+}
+
+test "all talk comes in lines that fit and have its label, and only spaces at breaks are lost" (
+  seed: u64,
+) {
+  var state = empty_state(), tx = Tx.for_test(), rng = random.new(seed)
+  names = ["a", "b", "c"].map(letter => letter.repeat(1 + rng.below(16)))
+  clients = names.map(name => state.enter(edit tx, name, "beach"))
+  for client in clients { _ = state.take_outbox(client) }
+  message = random_message(edit rng)
+
+  state.type_line(edit tx, clients[0], "say {message}")
+  for client in clients {
+    expect_talk(state.take_outbox(client).text.lines(), "[{names[0]}] ", message)
+  }
+
+  state.type_line(edit tx, clients[0], "tell {names[1]} {message}")
+  expect_talk(state.take_outbox(clients[0]).text.lines(), "[to {names[1]}] ", message)
+  expect_talk(state.take_outbox(clients[1]).text.lines(), "[{names[0]} to you] ", message)
+  expect not state.has_output(clients[2])
+}
