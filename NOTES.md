@@ -19,6 +19,7 @@
 13. The same orders give the same results and scores, whatever was tried, offered or agreed.
 14. A record agrees with the verdicts: no deal is counted twice, and none counts against a player whom its verdict didn't name.
 15. Records change no score and no winner.
+16. Every line of talk that I'm sent fits in 80 bytes and begins with its true label, and nothing of a message is lost but the spaces at its breaks.
 
 ## Other rules that a player would notice
 - Nothing extends the wait for a game. It's called off if fewer than three ready members remain, and a later one has its full length. It's announced once, in seconds that are rounded up, with a warning 20 seconds before its end if it's longer than that.
@@ -46,6 +47,7 @@
 - After a game, a player who rejoins and still has their place is shown that game, and then who's in the room. One who has lost it is shown the game and stays outside, and the room hears nothing. Joining again gives a new key, which takes the new place but doesn't show the game.
 - Anyone who knows a room's name may join it between games. A room closes as soon as nobody is in it or being waited for, even if its game has only just ended.
 - Names and rooms are up to 16 ASCII letters and digits, and case is ignored. A message can't have control characters.
+- Talk that doesn't fit in a line is broken at the last ordinary space that lets it fit, or else after the last whole character that fits. A message's lines arrive together.
 - A line is at most 1,000 bytes. After a burst of 30, a client's lines are read at 10 a second. So are a seat's, including `join` and `rejoin`, whichever connections they come from. Lines that come faster wait their turn, but a `join` or `rejoin` that loses its turn to another is refused.
 - A client that has sent nothing for an hour is disconnected, though not during its game, or while it's ready and the wait for one is running.
 - A client is also disconnected if it stalls for a minute in the middle of a line, or once 280 KB is waiting to be sent to it, even if it's ready for a game.

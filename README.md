@@ -43,6 +43,10 @@ have joined, a turn for whoever has the A crabs goes like this:
 | `preview` | see what your orders do if everyone else grips |
 | `done` | seal them |
 
+Talk comes in lines of at most 80 bytes, and each begins with its label, such as `[bob]` or `[bob to
+you]`. So in a terminal of 80 columns or more, no part of a message can pass for someone else's, or for
+the server's. A narrower terminal isn't protected.
+
 Only a deal's parties hear of it. It binds nobody and gives no orders, but after the results they're
 told who broke it. `deals` lists your verdicts so far, and your open and agreed deals.
 

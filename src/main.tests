@@ -382,7 +382,7 @@ test "a flood of messages is slowed, and none is lost" with scenarios {
     flood = "say {"x".repeat(900)}\n".repeat(60) + "say end\n"
     _ = scenarios.write_bytes_until("ann", flood, 10s, reply => reply.bytes().ends_with("end\n"))
     expect checkpoint().at - since.at >= 3000
-    expect receive("bob").count("[ann]") == 61
+    expect receive("bob").count("[ann]") == 60 * 13 + 1
   })
 }
 
@@ -393,7 +393,7 @@ test "a player isn't dropped when six others paste long speeches at once" with s
     _ = send("ann", "join ann")
     for i in 0..6 { _ = send("p{i}", "join p{i}") }
     _ = tasks.map_index(6, i => send("p{i}", long_speech))
-    expect receive("ann").count("[p") == 6 * 28
+    expect receive("ann").count("[p") == 6 * 28 * 14
     expect send("ann", "say hi") == "[ann] hi\n"
   })
 }
@@ -405,9 +405,13 @@ fn Message.line(self) -> Text {
   if @receiver is some(receiver) { "tell p{receiver} {@text}" } else { "say {@text}" }
 }
 
-// The messages from one player that are on another's screen.
+// The messages from one player that are on another's screen. Each is a number and then x's, and
+// its lines have to be together.
 fn heard_from(sender: Int, screen: Str) -> List<Text> {
-  screen.lines()
+  screen
+    .replace("\n[p{sender}] x", "x")
+    .replace("\n[p{sender} to you] x", "x")
+    .lines()
     .filter(line => line.starts_with("[p{sender}"))
     .map(line => line.cut_text("] ").1 else panic("a message is cut short"))
 }

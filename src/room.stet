@@ -12,6 +12,7 @@ import ./mail { ClientId, Letter, Mail }
 import ./plan { first_objection, orders_of }
 import ./refusal { Refusal }
 import ./screen { History, PastTurn }
+import ./speech { labeled }
 
 const warning_time = 20s
 const reconnect_time = 2m
@@ -256,7 +257,7 @@ pub fn Room.act(edit self, name: Str, action: Action, now: MonotonicTime, edit p
     }
     :say(message) => {
       @check_talk_is_open()
-      @announce("[{name}] {message}", edit post)
+      @announce(labeled("[{name}] ", message), edit post)
     }
     :tell(receiver, message) => @whisper(name, receiver, message, edit post)
     :negotiate(dealing) => @negotiate(seat, dealing, edit post)
@@ -331,8 +332,8 @@ fn Room.whisper(self, sender: Str, receiver: Str, message: Str, edit post: Mail)
   seat = @find(receiver) else fail Refusal("There's no {receiver} in this room.")
   if @members[seat].presence is not :connected(_) { fail Refusal("{receiver} isn't connected.") }
 
-  @members[seat].tell("[{sender} to you] {message}", edit post)
-  @members[@seat_of(sender)].tell("[to {receiver}] {message}", edit post)
+  @members[seat].tell(labeled("[{sender} to you] ", message), edit post)
+  @members[@seat_of(sender)].tell(labeled("[to {receiver}] ", message), edit post)
 }
 
 fn Room.negotiate(edit self, seat: Seat, dealing: Dealing, edit post: Mail) {
