@@ -624,6 +624,72 @@ test "a finished game goes with its room, which those outside don't keep open" w
   })
 }
 
+// Has all three players cut off as turn 1 begins, and returns ann's line for rejoining.
+fn cut_everyone_off() -> Text {
+  rejoin = start_game_with_key()
+  for name in trio { close(name) }
+  rejoin
+}
+
+test "a game outlasts an outage that cuts everyone off" with scenarios {
+  with_server(() => {
+    rejoin = cut_everyone_off()
+    wait(125s)
+    shown = send("new", rejoin)
+    expect shown.contains("ann is back.\n\n== Turn 1 of 12 ==") and shown.contains("BARGAIN (55s)")
+  })
+}
+
+test "with nobody there, each phase runs its full time" with scenarios {
+  with_server(() => {
+    rejoin = cut_everyone_off()
+    wait(9m)
+    shown = send("new", rejoin)
+    expect shown.contains("turn 1 ==\nEveryone grips, and nobody moves.\n\n== Turn 2 of 12 ==")
+    expect shown.contains("ORDERS (60s)")
+  })
+}
+
+test "a room closes ten minutes after its players are cut off, or at once if they quit"
+    with scenarios {
+  with_server(() => {
+    first = cut_everyone_off()
+    wait(10m + 5s)
+    expect is_turned_away(first)
+
+    second = start_game_with_key()
+    for name in trio { _ = send(name, "quit") }
+    expect is_turned_away(second)
+  })
+}
+
+test "a player who's cut off at the end has ten minutes to learn who won" with scenarios {
+  with_server(() => {
+    rejoin = join_with_key("cy")
+    _ = start_game()
+    for phase in 0..23 { _ = all_send(["ready", "done"][phase % 2]) }
+    _ = send("cy", "done")
+    close("cy")
+    since = checkpoint()
+    for line in ["done", "quit"] {
+      for name in ["ann", "bob"] { _ = send(name, line) }
+    }
+
+    wait(9m)
+    _ = receive("cy")
+    shown = send("cy", rejoin)
+    expect shown.count("== Results of turn ") == 12 and shown.contains("== Turn 12 of 12 ==\n  4 ")
+    expect shown.contains("Nobody got out, so nobody wins.")
+    expect send("cy", "look") == "! First type: join NAME [ROOM]\n"
+    expect is_turned_away("rejoin cy beach 00")
+
+    expect send("dee", "join dee\nquit").contains("dee joined. In the room: dee.\n")
+    expect send("cy", rejoin) == shown
+    wait(10m + 5s - Duration.from_ms(checkpoint().at - since.at))
+    expect is_turned_away(rejoin)
+  })
+}
+
 test "someone who joined after a game isn't shown it" with scenarios {
   with_phases_of(5s, 5s, () => {
     _ = finish_game_without_cy()
