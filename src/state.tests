@@ -475,3 +475,91 @@ test "all talk comes in lines that fit and have its label, and only spaces at br
   expect_talk(state.take_outbox(clients[1]).text.lines(), "[{names[0]} to you] ", message)
   expect not state.has_output(clients[2])
 }
+
+// A plain model of who's in a game, and how far it has got. Times are in seconds.
+data Attendance { is_in: Bool = true, cut_off_at: Int? = none, has_finished: Bool = false }
+data Progress { players: List<Attendance>, phases_done: Int, deadline: Int, now: Int = 0 }
+
+fn Progress.is_over(self) -> Bool { @phases_done == 24 }
+
+fn Progress.seen_within(self, seconds: Int) -> List<Attendance> {
+  @players.filter(player => player.is_in or (player.cut_off_at is some(at) and @now < at + seconds))
+}
+
+fn Progress.end_phase_if_due(edit self) {
+  awaited = @seen_within(120)
+  is_early = awaited != [] and awaited.all(player => player.has_finished)
+  if @is_over() or not (is_early or @now >= @deadline) { return }
+  @phases_done += 1
+  @deadline = @now + [180, 120][@phases_done % 2]
+  for edit player in @players { player.has_finished = false }
+}
+
+// Returns what the model should now say of this guest.
+fn Guest.come_or_go(
+  edit self,
+  edit state: State,
+  edit tx: Tx,
+  model: Progress,
+  was: Attendance,
+  edit rng: random.Rng,
+) -> Attendance {
+  if not was.is_in {
+    state.type_line(edit tx, @client, @rejoin)
+    return if model.is_over() { was } else { Attendance { has_finished: was.has_finished } }
+  }
+
+  if not model.is_over() and rng.below(3) == 0 {
+    state.type_line(edit tx, @client, ["ready", "done"][model.phases_done % 2])
+    return Attendance { has_finished: true }
+  }
+
+  quits = rng.below(3) == 0
+  if quits { state.type_line(edit tx, @client, "quit") }
+  @reconnect(edit state, edit tx)
+  cut_off_at: Int? = if quits or model.is_over() { none } else { model.now }
+  Attendance { is_in: false, cut_off_at, has_finished: was.has_finished }
+}
+
+test "however players come and go, phases end on time, and the room lasts just as long as it should" (
+  seed: u64,
+) {
+  var state = empty_state(), tx = Tx.for_test(), rng = random.new(seed)
+  var guests = List.filled_by(3, i => Guest { name: "p{i}", client: state.connect(edit tx) })
+  for edit guest in guests {
+    guest.join(edit state, edit tx)
+    state.type_line(edit tx, guest.client, "ready")
+  }
+
+  players = List.filled(3, Attendance {})
+  var model = Progress { players, phases_done: 2 * rng.below(12), deadline: 180 }
+  for _ in 0..model.phases_done { state.pass_time(edit tx, 3m) }
+
+  loop {
+    if rng.below(3) == 0 {
+      seconds = [1, 59, 60, 119, 120, 479][rng.below(6)]
+      state.pass_time(edit tx, 1s * seconds)
+      model.now += seconds
+    } else {
+      who = rng.below(3)
+      model.players[who] =
+        guests[who].come_or_go(edit state, edit tx, model, model.players[who], edit rng)
+    }
+
+    model.end_phase_if_due()
+
+    // Looking in would change the game, so that's done on a copy.
+    var probe = copy state
+    client = probe.connect(edit tx)
+    shown = probe.ask(edit tx, client, guests[rng.below(3)].rejoin)
+    if model.seen_within(600) == [] {
+      expect shown == "! No seat has that key. Its game may be over.\n" and state.rooms.is_empty()
+      return
+    }
+
+    expect shown.count("== Results of turn ") == model.phases_done / 2
+    expect shown.contains(
+      if model.is_over() { "GAME OVER" } else { "({model.deadline - model.now}s)" }
+    )
+  }
+}
