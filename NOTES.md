@@ -20,6 +20,7 @@
 14. A record agrees with the verdicts: no deal is counted twice, and none counts against a player whom its verdict didn't name.
 15. Records change no score and no winner.
 16. Every line of talk that I'm sent fits in 80 bytes and begins with its true label, and nothing of a message is lost but the spaces at its breaks.
+17. If I'm cut off in a game, I have ten minutes to `rejoin`, unless the room's next game starts or the server restarts.
 
 ## Other rules that a player would notice
 - Nothing extends the wait for a game. It's called off if fewer than three ready members remain, and a later one has its full length. It's announced once, in seconds that are rounded up, with a warning 20 seconds before its end if it's longer than that.
@@ -43,9 +44,12 @@
 - `ready` and `done` can't be taken back, and everyone sees who has typed them.
 - When time runs out, the orders given so far count, sealed or not. There's a warning 20 seconds before.
 - A player who's cut off in a game is waited for, for up to two minutes, though each phase still ends on time. One who quits isn't waited for. Their crabs stay, and grip once their orders have run out, and `rejoin` with their key gives the seat back.
+- With nobody connected or waited for, a game goes on, and each phase runs its full time. If a player who had finished that phase then rejoins, they're shown it, and it ends, since there's nobody to wait for.
 - A wrong or expired key closes the connection. A right one closes any connection that still has the seat.
 - After a game, a player who rejoins and still has their place is shown that game, and then who's in the room. One who has lost it is shown the game and stays outside, and the room hears nothing. Joining again gives a new key, which takes the new place but doesn't show the game.
-- Anyone who knows a room's name may join it between games. A room closes as soon as nobody is in it or being waited for, even if its game has only just ended.
+- Anyone who knows a room's name may join it between games, even while it's being held.
+- A room is held for ten minutes after each player is cut off in its latest game, even once that's over, unless they've since taken their seat back. Looking in after the game, or joining again, neither ends nor extends that. Any other empty room closes at once.
+- A player counts as cut off from when the server finds their connection closed. If the game is over by then, the room isn't held for them.
 - Names and rooms are up to 16 ASCII letters and digits, and case is ignored. A message can't have control characters.
 - Talk that doesn't fit in a line is broken at the last ordinary space that lets it fit, or else after the last whole character that fits. A message's lines arrive together.
 - A line is at most 1,000 bytes. After a burst of 30, a client's lines are read at 10 a second. So are a seat's, including `join` and `rejoin`, whichever connections they come from. Lines that come faster wait their turn, but a `join` or `rejoin` that loses its turn to another is refused.

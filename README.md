@@ -58,8 +58,12 @@ His deals without you stay secret, so another player may see a different record 
 
 If you're cut off, connect again and type the `rejoin` line that you got when you joined. It shows the
 results of every turn so far, each with the verdicts on your deals. After the game, it also shows the
-final bucket, the scores and who won, until the room's next game starts or the room closes, which it
-does once nobody is left in it. Talk, public or private, isn't kept or shown again.
+final bucket, the scores and who won, until the room's next game starts or the room closes. Talk,
+public or private, isn't kept or shown again.
+
+The others wait two minutes for a player who's cut off in a game, but the room stays open for ten,
+even if the game ends or everyone else goes. With nobody there, the game goes on, and each phase runs
+its full time. Any other empty room closes at once.
 
 ## What's proved
 

@@ -618,6 +618,7 @@ test "a finished game is shown only to its keys, and only until the next starts"
 test "a finished game goes with its room, which those outside don't keep open" with scenarios {
   with_phases_of(5s, 5s, () => {
     (_, rejoin) = finish_game_without_cy()
+    wait(7m)  // The room is no longer held for cy.
     expect send("cy", rejoin).contains("GAME OVER")
     for name in ["ann", "bob", "newcomer"] { _ = send(name, "quit") }
     expect is_turned_away(rejoin)
@@ -687,6 +688,19 @@ test "a player who's cut off at the end has ten minutes to learn who won" with s
     expect send("cy", rejoin) == shown
     wait(10m + 5s - Duration.from_ms(checkpoint().at - since.at))
     expect is_turned_away(rejoin)
+  })
+}
+
+test "the next game replaces one that a room was being held for" with scenarios {
+  with_phases_of(5s, 5s, () => {
+    rejoin = cut_everyone_off()
+    wait(3m)
+    expect not is_turned_away(rejoin)
+
+    next_rejoin = start_game_with_key()
+    expect is_turned_away(rejoin)
+    for name in trio { _ = send(name, "quit") }
+    expect is_turned_away(next_rejoin)
   })
 }
 
@@ -808,7 +822,7 @@ test "the wait for a lost player ends, and a deserted room is closed" with scena
     expect receive("cy").starts_with("ann left.\n\n== Turn 1")
 
     for name in ["bob", "cy"] { close(name) }
-    wait(125s)
+    wait(10m + 5s)
     expect send("dee", "join dee").contains("In the room: dee.\n")
   })
 }

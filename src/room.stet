@@ -15,7 +15,8 @@ import ./screen { History, PastTurn }
 import ./speech { labeled }
 
 const warning_time = 20s
-const reconnect_time = 2m
+const reconnect_time = 2m  // how long the others wait for a player who's cut off
+const hold_time = 10m      // how long the room stays open for one
 
 // The longest that the ready wait for the rest of the room, and that each phase of a turn lasts.
 pub data Pace { ready_time: Duration, bargain_time: Duration, order_time: Duration }
@@ -87,10 +88,24 @@ fn PastGame.recap(self, name: Str, key: Str, is_in_room: Bool) -> Text? {
 // off, for a while, but not for one who's away.
 type Presence = connected(ClientId) | cut_off(until: MonotonicTime) | away
 
-type Member { name: Text, key: Text, presence: Presence, wants_game: Bool = false }
+type Member {
+  name: Text,
+  key: Text,
+  presence: Presence,
+  wants_game: Bool = false,
+  holds_room_until: MonotonicTime? = none,  // Being cut off in a game sets it, until they're back.
+}
 
 fn Member.is_overdue(self, now: MonotonicTime) -> Bool {
   @presence is :cut_off(until) and now >= until
+}
+
+fn Member.holds_room(self, now: MonotonicTime) -> Bool {
+  @holds_room_until is some(until) and now < until
+}
+
+fn is_anyone_awaited(members: [Member], now: MonotonicTime) -> Bool {
+  members.any(member => member.presence is not :away and not member.is_overdue(now))
 }
 
 fn seat_with_key(members: [Member], name: Str, key: Str) -> Int? {
@@ -119,7 +134,11 @@ pub fn Room.new(pace: Pace) -> Room {
   Room { pace }
 }
 
-pub fn Room.is_deserted(self) -> Bool { @members.all(member => member.presence is :away) }
+// Whether the room should close, as nobody is in it and it's being held for nobody.
+pub fn Room.is_deserted(self, now: MonotonicTime) -> Bool {
+  if @last_game is some(past) and past.seated.any(member => member.holds_room(now)) { return false }
+  @members.all(member => member.presence is :away and not member.holds_room(now))
+}
 
 fn Room.has_game(self) -> Bool { @play is not none }
 
@@ -186,11 +205,15 @@ pub fn Room.rejoin(
   }
 
   previous = replace(edit @members[seat].presence, :connected(client))
+  @members[seat].holds_room_until = none
   @announce("{name} is back.", edit post)
   if recap is some(text) { @members[seat].tell(text, edit post) }
   so_far = if @play is some(play) { screen.past_results(play.history, seat) } else { "" }
   @members[seat].tell(so_far + @view(seat, now), edit post)
   @tell_of_wait(seat, now, edit post)
+
+  // A player who had finished this phase may come back to find nobody left to wait for.
+  @advance_if_all_finished(now, edit post)
   :in_room(if previous is :connected(replaced) { replaced } else { none })
 }
 
@@ -203,7 +226,9 @@ fn Room.tell_of_wait(self, seat: Seat, now: MonotonicTime, edit post: Mail) {
 
 pub fn Room.lose_connection(edit self, name: Str, now: MonotonicTime, edit post: Mail) {
   if @play is none { return @leave(name, now, edit post) }
-  @members[@seat_of(name)].presence = :cut_off(now + reconnect_time)
+  edit member = @members[@seat_of(name)]
+  member.presence = :cut_off(now + reconnect_time)
+  member.holds_room_until = now + hold_time
   @announce("{name} was cut off.", edit post)
 }
 
@@ -275,11 +300,12 @@ pub fn Room.act(edit self, name: Str, action: Action, now: MonotonicTime, edit p
   }
 }
 
-// Whether `tick` has anything to do.
+// Whether `tick` has anything to do, or it's time to close.
 pub fn Room.is_due(self, now: MonotonicTime) -> Bool {
   @members.any(member => member.is_overdue(now))
     or (@wait is some(wait) and wait.is_due(now))
     or (@play is some(play) and play.countdown.is_due(now))
+    or @is_deserted(now)
 }
 
 // Returns the clients that are no longer in the room, because a game started without them.
@@ -409,7 +435,7 @@ fn Room.mark_ready(edit self, seat: Seat, edit post: Mail) {
 
 fn Room.advance_if_all_finished(edit self, now: MonotonicTime, edit post: Mail) {
   claim if (old self).is_taking_orders() and old @play is some(play) {
-    if have_all_finished(old @members, play.game.players) {
+    if have_all_finished(old @members, play.game.players, now) {
       not @is_taking_orders()
     } else {
       identical(self, old self) and post == old post
@@ -417,7 +443,7 @@ fn Room.advance_if_all_finished(edit self, now: MonotonicTime, edit post: Mail) 
   }
 
   if @play is some(play) {
-    if have_all_finished(@members, play.game.players) { @end_phase(now, edit post) }
+    if have_all_finished(@members, play.game.players, now) { @end_phase(now, edit post) }
   } else {
     @start_or_wait(now, edit post)
   }
@@ -440,12 +466,13 @@ fn Room.start_or_wait(edit self, now: MonotonicTime, edit post: Mail) {
   }
 }
 
-fn have_all_finished(members: [Member], players: [Player]) -> Bool {
+fn have_all_finished(members: [Member], players: [Player], now: MonotonicTime) -> Bool {
   for seat, member in members {
     if member.presence is not :away and not players[seat].has_finished { return false }
   }
 
-  true
+  // With nobody connected or waited for, a phase runs its full time.
+  is_anyone_awaited(members, now)
 }
 
 // The seats aren't quite alike, so they're drawn by lot.
@@ -480,13 +507,16 @@ fn Room.end_phase(edit self, now: MonotonicTime, edit post: Mail) {
   }
 
   edit play = @play else panic("only a game has phases")
+
+  // With nobody there, a game keeps to its schedule, though the timer is always a little late.
+  start = if is_anyone_awaited(@members, now) { now } else { play.countdown.deadline }
   if play.game.phase is :bargaining {
     play.game.open_orders()
     play.deals.lapse()
-    play.countdown = Countdown(now, @pace.order_time)
+    play.countdown = Countdown(start, @pace.order_time)
   } else {
     report = play.resolve_turn()
-    play.countdown = Countdown(now, @pace.bargain_time)
+    play.countdown = Countdown(start, @pace.bargain_time)
     @announce(screen.results(report), edit post)
   }
 

@@ -160,9 +160,10 @@ fn State.change_room<R: Owned, E>(
   change: fn(edit Room, MonotonicTime, edit Mail) -> R fails E,
 ) -> R {
   var post: Mail = []
-  answer = change(edit @rooms.at_to_edit(name).room, Clock.monotonic(), edit post)
+  now = Clock.monotonic()
+  answer = change(edit @rooms.at_to_edit(name).room, now, edit post)
   for letter in post { @send(edit tx, letter.client, letter.text) }
-  if @rooms.at(name).room.is_deserted() { @rooms.remove(name) }
+  if @rooms.at(name).room.is_deserted(now) { @rooms.remove(name) }
   answer
 }
 

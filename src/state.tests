@@ -102,7 +102,7 @@ test "however players come and go, nothing is left once they've all gone" (seed:
   }
 
   for client in clients { state.disconnect(edit tx, client) }
-  _ = tasks.sleep(2m)
+  _ = tasks.sleep(10m)
   state.tick_room(edit tx, "beach")
   expect state.rooms.is_empty() and state.clients.is_empty()
 }
@@ -537,16 +537,17 @@ test "however players come and go, phases end on time, and the room lasts just a
 
   loop {
     if rng.below(3) == 0 {
-      seconds = [1, 59, 60, 119, 120, 479][rng.below(6)]
-      state.pass_time(edit tx, 1s * seconds)
-      model.now += seconds
+      for _ in 0..[1, 59, 60, 119, 120, 479][rng.below(6)] {
+        state.pass_time(edit tx, 1s)
+        model.now += 1
+        model.end_phase_if_due()
+      }
     } else {
       who = rng.below(3)
       model.players[who] =
         guests[who].come_or_go(edit state, edit tx, model, model.players[who], edit rng)
+      model.end_phase_if_due()
     }
-
-    model.end_phase_if_due()
 
     // Looking in would change the game, so that's done on a copy.
     var probe = copy state
