@@ -14,6 +14,8 @@ fn lines_of(label: Str, message: Str) -> List<Text> {
 
   if message == "" { return [] }
   words = first_line(message, max_size - label.size)
+
+  // allow(deep-input): a message is one line of input, so it makes fewer than forty.
   [label + words] + lines_of(label, message[message.skip(words.size, " ")..])
 }
 
