@@ -1,4 +1,5 @@
 // These tests run the real main on a simulated network and clock.
+import net
 import random
 import tasks
 import server/scenarios { checkpoint, close, send_sigterm, wait, write_bytes }
@@ -443,6 +444,72 @@ test "whatever a room's players paste at once, each gets all that's meant for th
         expect heard_from(sender, screen) == meant.map(message => message.text)
       }
     }
+  })
+}
+
+// A client that pastes its lines as fast as they're taken, and reads `speed` bytes a second.
+type Terminal { socket: net.Conn, speed: Int, unsent: Text, screen: List<u8> = [] }
+
+const slow = 16_000
+const fast = 1_000_000
+
+fn Terminal.new(speed: Int, lines: Str) -> Terminal {
+  :ok(socket) = Net.connect("127.0.0.1", 8090) else panic("the server isn't listening")
+  Terminal { socket, speed, unsent: lines }
+}
+
+fn run_for(time: Duration, edit terminals: [Terminal]) {
+  for _ in 0..time.ms() / 100 {
+    for edit terminal in terminals {
+      if Net.write_some(terminal.socket, terminal.unsent) is :sent(size) and size > 0 {
+        terminal.unsent = terminal.unsent[size..]
+      }
+
+      _ = Net.read_some(terminal.socket, edit terminal.screen, terminal.speed / 10)
+    }
+
+    _ = tasks.sleep(100ms)
+  }
+}
+
+test "those who aren't ready can't talk a ready player out of her game" with scenarios {
+  with_server(() => {
+    var terminals = List.filled_by(4, i => Terminal(fast, "join p{i}\n"))
+    run_for(1s, edit terminals)
+    for edit terminal in terminals { terminal.unsent = "say {"x".repeat(996)}\n".repeat(650) }
+    for name in ["bob", "cy"] { terminals.push(Terminal(fast, "join {name}\nready\n")) }
+    terminals.push(Terminal(slow, "join ann\nready\n"))
+    run_for(62s, edit terminals)
+
+    screen = terminals[6].screen.utf8_lossy()
+    expect not screen.contains("! You fell too far behind.")
+    expect screen.contains("ann (you): 0 points") and screen.count(": 0 points") == 3
+  })
+}
+
+fn long_name(number: Int) -> Text { "p{number.zero_pad(15)}" }
+
+test "a player gets all that six others tell her at once, however many lines it makes"
+    with scenarios {
+  messages = each(30, 60)
+  words = List.filled_by(messages * 35, i => i.zero_pad(27))
+  speech = words.chunks(35).map(message => "tell ann {message.join(" ")}\n").join("")
+  with_server(() => {
+    var terminals: List<Terminal> = [Terminal(slow, "join ann\n")]
+    run_for(1s, edit terminals)
+    for i in 0..6 {
+      terminals.push(Terminal(fast, "join {long_name(i)}\n{speech}"))
+    }
+
+    run_for(1s * messages, edit terminals)
+
+    screen = terminals[0].screen.utf8_lossy()
+    for i in 0..6 {
+      heard = screen.lines().filter_map(line => line.strip_prefix("[{long_name(i)} to you] "))
+      expect heard.size == words.size and heard.join(" ") == words.join(" ")
+    }
+
+    expect not terminals[1].screen.contains("ann left.")
   })
 }
 
