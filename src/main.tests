@@ -513,6 +513,105 @@ test "a player gets all that six others tell her at once, however many lines it 
   })
 }
 
+fn all_paste(lines: Str, time: Duration, edit terminals: [Terminal]) {
+  for edit terminal in terminals { terminal.unsent += lines }
+  run_for(time, edit terminals)
+}
+
+fn fill_room(is_playing: Bool) -> List<Terminal> {
+  var terminals = List.filled_by(7, i => Terminal(fast, "join {long_name(i)}\n"))
+  run_for(1s, edit terminals)
+  if is_playing { all_paste("ready\n", 1s, edit terminals) }
+  terminals
+}
+
+// Talk for the first player, in words whose length decides how many labels it needs.
+fn random_talk(edit rng: random.Rng) -> Text {
+  start = if rng.below(2) == 0 { "say" } else { "tell {long_name(0)}" }
+  word = " " + "x".repeat([1, 27, 31, 55, 999][rng.below(5)])
+  (start + word.repeat(1000 / word.size)).first_bytes([150, 500, 1000][rng.below(3)]) + "\n"
+}
+
+// Takes the same seat on a new connection, or between games, comes back under another name.
+fn Terminal.reconnect(edit self, is_playing: Bool, edit rng: random.Rng) {
+  greeting = @screen.cut_bytes("in a game: ").1 else return
+  rejoin = greeting.cut('\n').0.utf8_lossy()
+  Net.close(@socket)
+  line = if is_playing { rejoin } else { "join {long_name(7 + rng.below(1_000_000))}" }
+  self = Terminal(fast, "{line}\n")
+  if is_playing { @screen.extend("in a game: {rejoin}\n") }
+}
+
+test "whoever talks, and however they come and go, nobody is sent 16,000 bytes a second"
+    with scenarios {
+  (is_playing, moves_per_second) = (each(false, true), each(0, 1, 5))
+  var rng = random.new(u64(each(0..2)))
+  with_server(() => {
+    var terminals = fill_room(is_playing)
+    for _ in 0..400 {
+      for seat in 0..7 {
+        edit terminal = terminals[seat]
+        if seat > 0 and rng.below(10) < moves_per_second {
+          terminal.reconnect(is_playing, edit rng)
+        }
+
+        if terminal.unsent.size < 100 { terminal.unsent += random_talk(edit rng) }
+      }
+
+      run_for(100ms, edit terminals)
+    }
+
+    screen = terminals[0].screen
+    expect screen.contains("== Turn 1") == is_playing
+    expect 40 * slow / 2 < screen.size < 40 * slow
+  })
+}
+
+test "a quiet player's longest message goes at once, even to those whose own talk is waiting"
+    with scenarios {
+  message = "{"x".repeat(27)} ".repeat(34) + "x".repeat(26)
+  with_server(() => {
+    flood = "tell {long_name(0)} {message}\n".repeat(60)
+    var terminals = List.filled_by(6, i => Terminal(fast, "join {long_name(i)}\n{flood}"))
+    terminals.push(Terminal(fast, "join {long_name(6)}\n"))
+    for receiver in 0..7 {
+      run_for(2s, edit terminals)
+      terminals[6].unsent = "tell {long_name(receiver)} {message}\n"
+      run_for(200ms, edit terminals)
+      expect terminals[receiver].screen.utf8_lossy().count("[{long_name(6)} to you] ") == 34
+    }
+  })
+}
+
+// Plays eleven turns, in which seven players agree every deal that they may, and break them all.
+fn play_with_most_deals() -> List<Terminal> {
+  var terminals = fill_room(is_playing: true)
+  terms = "ABCDEFG".char_list().map(s => "{s}1 climb up, {s}2 climb up, {s}3 climb right").join(",")
+  offers = List.filled_by(5, i => "offer {long_name(i)} {terms}\n").join("")
+  accepts = List.filled_by(35, i => "accept {long_name(i / 5)} {long_name(i % 5)}\n").join("")
+  for _ in 0..11 {
+    all_paste(offers, 1s, edit terminals)
+    all_paste(accepts + "ready\n", 3s, edit terminals)
+    all_paste("done\n", 1s, edit terminals)
+  }
+
+  for edit terminal in terminals { terminal.screen.clear() }
+  terminals
+}
+
+test "talk doesn't drop a player who keeps asking for the longest reply" with scenarios {
+  with_server(() => {
+    var terminals = play_with_most_deals()
+    terminals[0].speed = slow
+    terminals[0].unsent = "deals\n".repeat(5)
+    all_paste("say {"x".repeat(890)}\n".repeat(400), 160s, edit terminals)
+
+    screen = terminals[0].screen.utf8_lossy()
+    expect not screen.contains("! You fell too far behind.")
+    expect screen.count("Turn 11: Deal ") == 5 * 35
+  })
+}
+
 test "silent players can't hold up a game, and orders count even if they aren't sealed"
     with scenarios {
   with_server(() => {
