@@ -12,7 +12,7 @@
 6. The result is the same in whatever order we submit.
 7. Nobody sees my orders before the turn is resolved, or reads what I told someone else in private.
 8. Nobody takes my seat in a game without my key.
-9. Three players who stay ready get their game when the wait runs out, whatever anyone else in the room does, and nobody is seated who didn't type `ready`.
+9. Three players who stay ready, and read 16,000 bytes a second, get their game when the wait runs out, whatever anyone else in the room does, and nobody is seated who didn't type `ready`.
 10. What I'm shown of past turns is exactly what the room was told, with the verdicts on my own deals, and never includes unresolved orders or private messages.
 11. Nothing that I'm sent, not even a refusal, depends on an offer or a deal that I'm no party to.
 12. A deal is agreed only when every party has accepted those very orders, and I'm named as breaking it just when one of my crabs' orders differed from it.
@@ -21,6 +21,7 @@
 15. Records change no score and no winner.
 16. Every line of talk that I'm sent fits in 80 bytes and begins with its true label, and nothing of a message is lost but the spaces at its breaks.
 17. If I'm cut off in a game, I have ten minutes to `rejoin`, unless the room's next game starts or the server restarts.
+18. If I read 16,000 bytes a second, nobody's talk gets me disconnected.
 
 ## Other rules that a player would notice
 - Nothing extends the wait for a game. It's called off if fewer than three ready members remain, and a later one has its full length. It's announced once, in seconds that are rounded up, with a warning 20 seconds before its end if it's longer than that.
@@ -53,6 +54,8 @@
 - Names and rooms are up to 16 ASCII letters and digits, and case is ignored. A message can't have control characters.
 - Talk that doesn't fit in a line is broken at the last ordinary space that lets it fit, or else after the last whole character that fits. A message's lines arrive together.
 - A line is at most 1,000 bytes. After a burst of 30, a client's lines are read at 10 a second. So are a seat's, including `join` and `rejoin`, whichever connections they come from. Lines that come faster wait their turn, but a `join` or `rejoin` that loses its turn to another is refused.
+- A message counts as one of its seat's lines for each 200 bytes, or part of them, that it sends to the reader who gets most. So the longest goes at once from a seat that's been quiet for two seconds. A newcomer takes over what's left of a vacant seat's lines, and may wait that long after a flooder.
+- A client whose line is waiting its turn is still sent everything at once. Its lines also wait while more than 42 KB is waiting to be sent to it.
 - A client that has sent nothing for an hour is disconnected, though not during its game, or while it's ready and the wait for one is running.
 - A client is also disconnected if it stalls for a minute in the middle of a line, or once 280 KB is waiting to be sent to it, even if it's ready for a game.
 - A refusal begins with `!` and changes nothing.

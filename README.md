@@ -47,6 +47,10 @@ Talk comes in lines of at most 80 bytes, and each begins with its label, such as
 you]`. So in a terminal of 80 columns or more, no part of a message can pass for someone else's, or for
 the server's. A narrower terminal isn't protected.
 
+If your connection reads 16,000 bytes a second, nobody's talk can get you disconnected, in a game or
+while you're ready for one. Each seat may send a reader about 6,000 bytes of talk at once, and then
+2,000 a second. A heavier talker's lines wait their turn, and no other seat's do.
+
 Only a deal's parties hear of it. It binds nobody and gives no orders, but after the results they're
 told who broke it. `deals` lists your verdicts so far, and your open and agreed deals.
 

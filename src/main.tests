@@ -39,6 +39,10 @@ fn send_until(connection: Str, line: Str, text: Str) -> Text {
 
 fn receive(connection: Str) -> Text { write_bytes(connection, "", 200ms).bytes().utf8_lossy() }
 
+fn receive_for(connection: Str, time: Duration) -> Text {
+  scenarios.write_bytes_until(connection, "", time, _ => false).bytes().utf8_lossy()
+}
+
 // Starts a game in the default room, and returns the players' names in order of seat. Each has a
 // connection of the same name, with nothing left to read.
 fn start_game() -> (Text, Text, Text) {
@@ -102,6 +106,23 @@ test "a shutdown tells the players, and doesn't wait for them" with scenarios {
     expect since.exit_codes() == [0]
     expect checkpoint().at - since.at < 1000
     expect receive("ann") == "! The server is shutting down.\n"
+  })
+}
+
+test "a connection whose talk is waiting its turn is still told why it ends" with scenarios {
+  is_shutdown = each(false, true)
+  with_server(() => {
+    rejoin = join_with_key("ann")
+    _ = send("ann", long_speech)
+    if is_shutdown { send_sigterm() } else { _ = send("new", rejoin) }
+    reason = if is_shutdown {
+      "The server is shutting down"
+    } else {
+      "You've rejoined from elsewhere"
+    }
+
+    reply = write_bytes("ann", "", 1s)
+    expect reply.bytes().ends_with("! {reason}.\n") and reply.is_closed()
   })
 }
 
@@ -381,7 +402,7 @@ test "a flood of messages is slowed, and none is lost" with scenarios {
     _ = start_game()
     since = checkpoint()
     flood = "say {"x".repeat(900)}\n".repeat(60) + "say end\n"
-    _ = scenarios.write_bytes_until("ann", flood, 10s, reply => reply.bytes().ends_with("end\n"))
+    _ = scenarios.write_bytes_until("ann", flood, 40s, reply => reply.bytes().ends_with("end\n"))
     expect checkpoint().at - since.at >= 3000
     expect receive("bob").count("[ann]") == 60 * 13 + 1
   })
@@ -393,7 +414,7 @@ test "a player isn't dropped when six others paste long speeches at once" with s
   with_server(() => {
     _ = send("ann", "join ann")
     for i in 0..6 { _ = send("p{i}", "join p{i}") }
-    _ = tasks.map_index(6, i => send("p{i}", long_speech))
+    _ = tasks.map_index(6, i => send("p{i}", long_speech) + receive_for("p{i}", 15s))
     expect receive("ann").count("[p") == 6 * 28 * 14
     expect send("ann", "say hi") == "[ann] hi\n"
   })
@@ -432,9 +453,7 @@ test "whatever a room's players paste at once, each gets all that's meant for th
     for i in 0..size { _ = send("p{i}", "join p{i}") }
     screens = tasks.map_index(size, i => {
       _ = tasks.sleep(delays[i])
-      var screen = send("p{i}", speeches[i].map(message => message.line()).join("\n"))
-      for _ in 0..20 { screen += receive("p{i}") }
-      screen
+      send("p{i}", speeches[i].map(message => message.line()).join("\n")) + receive_for("p{i}", 30s)
     })
 
     for reader, screen in screens {
@@ -532,10 +551,11 @@ fn random_talk(edit rng: random.Rng) -> Text {
   (start + word.repeat(1000 / word.size)).first_bytes([150, 500, 1000][rng.below(3)]) + "\n"
 }
 
-// Takes the same seat on a new connection, or between games, comes back under another name.
+// Takes the same seat on a new connection, or between games, comes back under another name. It does
+// nothing until its last `join` has been answered.
 fn Terminal.reconnect(edit self, is_playing: Bool, edit rng: random.Rng) {
-  greeting = @screen.cut_bytes("in a game: ").1 else return
-  rejoin = greeting.cut('\n').0.utf8_lossy()
+  if not @screen.contains("in a game: ") and not @screen.contains("! That room") { return }
+  rejoin = (@screen.cut_bytes("in a game: ").1 else "").cut('\n').0.utf8_lossy()
   Net.close(@socket)
   line = if is_playing { rejoin } else { "join {long_name(7 + rng.below(1_000_000))}" }
   self = Terminal(fast, "{line}\n")

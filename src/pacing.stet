@@ -2,14 +2,39 @@
 // disconnected.
 import rate_limit
 import ./crab { max_players }
+import ./mail { ClientId, Letter }
 import ./room { Room }
 
 pub const max_line_size = 1000
 pub const line_rate: rate_limit.BucketLimit = rate_limit.BucketLimit { n: 10, per: 1s, burst: 30 }
 
-// A client that falls further behind than this is disconnected. It's enough for a burst from every
-// seat at once, and most of a second more.
-pub const max_outbox_size: Int = max_players * (line_rate.burst + line_rate.n) * max_line_size
+// A message counts as a line for each this many bytes that a reader gets, or part of them. A join
+// and a departure together announce about as much.
+const talk_per_line = 200
+
+// A full room's talk is slower than the reading speed that README.md asks for.
+claim line_rate.per == 1s and max_players * line_rate.n * talk_per_line < 16_000
+
+// A client's own lines wait while it's further behind than a burst of talk from every seat.
+// Otherwise talk would pile up between their replies, until there was no room for it.
+pub const max_backlog: Int = max_players * line_rate.burst * talk_per_line
+
+// A client that falls further behind than this is disconnected. It's enough for that backlog and
+// the longest reply, or for the talk that comes while those are being read.
+pub const max_outbox_size = 280_000
+
+// How many of its seat's lines a message counts as, given the mail that it made.
+pub fn cost_of_talk(post: [Letter]) -> Int {
+  claim every letter in post { bytes_to(letter.client, post) <= result * talk_per_line }
+
+  most =
+    post.map(letter => bytes_to(letter.client, post)).max() else panic("its sender gets a copy")
+  most.ceil_div(talk_per_line)
+}
+
+fn bytes_to(client: ClientId, post: [Letter]) -> Int {
+  post.filter(letter => letter.client == client).sum(letter => letter.text.size + "\n".size)
+}
 
 // A line that can't be run yet, and should be tried again after this delay.
 pub data TooSoon { delay: Duration }
@@ -22,10 +47,14 @@ pub type Allowances { seats: List<Allowance> = [] }
 
 pub fn Allowances.new() -> Allowances { Allowances {} }
 
-pub fn Allowances.spend(edit self, name: Str, room: Room, now: MonotonicTime) {
+pub fn Allowances.spend(edit self, name: Str, lines: Int, room: Room, now: MonotonicTime) {
   if not @seats.any(seat => seat.holder == name) { @assign(name, room, now) }
   edit own = @seats.first_where(seat => seat.holder == name) else panic("it was just assigned")
-  if own.lines.try_take(line_rate, now) is :wait(delay) { fail TooSoon { delay } }
+  decision = own.lines.try_take_many(line_rate, now, lines) catch _ {
+    panic("the longest message fits in a burst")
+  }
+
+  if decision is :wait(delay) { fail TooSoon { delay } }
 }
 
 fn Allowances.assign(edit self, name: Str, room: Room, now: MonotonicTime) {

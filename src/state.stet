@@ -5,7 +5,7 @@ import shared_state { SharedState, Table, Tx, Visitor }
 import tasks
 import ./command { Command }
 import ./mail { ClientId, Mail }
-import ./pacing { Allowances, max_outbox_size }
+import ./pacing { Allowances, cost_of_talk, max_backlog, max_outbox_size }
 import ./refusal { Refusal }
 import ./room { NoSuchSeat, Pace, Room }
 
@@ -70,6 +70,7 @@ pub fn State.disconnect(edit self, edit tx: Tx, client: ClientId) {
 
 pub fn State.run(edit self, edit tx: Tx, client: ClientId, command: Command) {
   membership = copy @clients.at(client).membership
+  var cost = 1
   match command {
     :join(_, _) | :rejoin(_, _, _) if membership is not none =>
       fail Refusal("You're already in a room.")
@@ -84,8 +85,9 @@ pub fn State.run(edit self, edit tx: Tx, client: ClientId, command: Command) {
     :quit => @quit(edit tx, client)
     :act(action) => {
       member = membership else fail Refusal("First type: join NAME [ROOM]")
-      @change_room(edit tx, member.room, (room, now, post) => {
+      cost = @change_room(edit tx, member.room, (room, now, post) => {
         room.act(member.name, action, now, edit post)
+        if action is :say(_) | :tell(_, _) { cost_of_talk(post) } else { 1 }
       })
     }
   }
@@ -93,7 +95,7 @@ pub fn State.run(edit self, edit tx: Tx, client: ClientId, command: Command) {
   // This comes last, so that joining counts too. If it's too soon, the whole change is dropped.
   if @clients.at(client).membership is some(member) {
     edit hosted = @rooms.at_to_edit(member.room)
-    hosted.allowances.spend(member.name, hosted.room, Clock.monotonic())
+    hosted.allowances.spend(member.name, cost, hosted.room, Clock.monotonic())
   }
 }
 
@@ -193,6 +195,10 @@ pub fn State.is_counted_on(self, client: ClientId) -> Bool {
 }
 
 pub fn State.has_output(self, client: ClientId) -> Bool { @clients.at(client).outbox.text != "" }
+
+pub fn State.is_behind(self, client: ClientId) -> Bool {
+  @clients.at(client).outbox.text.size > max_backlog
+}
 
 pub fn State.take_outbox(edit self, client: ClientId) -> Outbox {
   replace(edit @clients.at_to_edit(client).outbox, Outbox {})

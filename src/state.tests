@@ -21,7 +21,7 @@ test "a client that never reads is dropped, and the others carry on" {
   for _ in 0..400 {
     state.run(edit tx, ann, :act(:say("x".repeat(990))))
     expect not state.take_outbox(ann).is_last
-    _ = tasks.sleep(100ms)
+    _ = tasks.sleep(1s)
   }
 
   outbox = state.take_outbox(bob)
@@ -563,4 +563,13 @@ test "however players come and go, phases end on time, and the room lasts just a
       if model.is_over() { "GAME OVER" } else { "({model.deadline - model.now}s)" }
     )
   }
+}
+
+test "the longest message goes at once, even to its own sender, who gets both copies" {
+  var state = empty_state(), tx = Tx.for_test()
+  name = "x".repeat(16)
+  client = state.enter(edit tx, name, "beach")
+  words = " {"y".repeat(each(1..=60))}" + each("", " z", "🦀 z")
+  line = "tell {name}" + words.repeat(500)
+  expect state.ask(edit tx, client, line.first_bytes(1000)).starts_with("[{name} to you] y")
 }

@@ -30,16 +30,32 @@ fn disconnect(client: ClientId) {
 pub fn handle_connection(edit connection: listener.Connection) {
   client = shared_state.change(Shared, (state, tx) => state.connect(edit tx))
   session = Session { client }
+  converse(edit connection, session.client) catch Dismissed(_) {}
+}
+
+fn converse(edit connection: listener.Connection, client: ClientId) {
   var allowance = rate_limit.Bucket.full(line_rate, Clock.monotonic())
   loop {
-    outbox = shared_state.change(Shared, (state, _) => state.take_outbox(session.client))
-    connection.send(outbox.text)
-    if outbox.is_last { return }
+    send_outbox(edit connection, client)
+    if shared_state.read(Shared, state => state.is_behind(client)) { continue }
 
     run_next_line(edit connection, client, edit allowance) catch Refusal { reason } {
       shared_state.change(Shared, (state, tx) => state.send(edit tx, client, "! {reason}"))
     }
   }
+}
+
+// The client has been sent its last message.
+data Dismissed {}
+
+fn send_outbox(edit connection: listener.Connection, client: ClientId) {
+  outbox = shared_state.change(Shared, (state, _) => state.take_outbox(client))
+  connection.send(outbox.text)
+  if outbox.is_last { fail Dismissed {} }
+}
+
+fn has_output(client: ClientId) -> Bool {
+  shared_state.read(Shared, state => state.has_output(client))
 }
 
 // Returns without a line if there's something to send first.
@@ -55,7 +71,7 @@ fn run_next_line(
   input = connection.read_line_or(
     max_line_size,
     output_signal(client),
-    () => shared_state.read(Shared, state => state.has_output(client)),
+    () => has_output(client),
   ) catch :too_long {
     // A stranger may be speaking some other protocol, but a player has only pasted too much.
     if not shared_state.read(Shared, state => state.is_in_room(client)) {
@@ -63,18 +79,18 @@ fn run_next_line(
     }
 
     connection.skip_line()
-    wait_for_allowance(edit connection, edit allowance)
+    wait_for_allowance(edit connection, client, edit allowance)
     fail Refusal("That line is too long.")
   }
 
   line = input else return
-  wait_for_allowance(edit connection, edit allowance)
+  wait_for_allowance(edit connection, client, edit allowance)
   parsed = command.parse(line) else return
 
   // If there's still no turn after a wait, another connection has taken it. Waiting again would let
   // a crowd of them keep the server busy.
   run_command(client, parsed) catch TooSoon { delay } {
-    pause(edit connection, delay)
+    pause(edit connection, client, delay)
     run_command(client, parsed) catch TooSoon(_) { fail Refusal("That room is busy. Try again.") }
   }
 }
@@ -84,15 +100,26 @@ fn run_command(client: ClientId, parsed: Command) {
 }
 
 // A connection has an allowance as a seat does, which also covers strangers and refused lines.
-fn wait_for_allowance(edit connection: listener.Connection, edit allowance: rate_limit.Bucket) {
+fn wait_for_allowance(
+  edit connection: listener.Connection,
+  client: ClientId,
+  edit allowance: rate_limit.Bucket,
+) {
   while allowance.try_take(line_rate, Clock.monotonic()) is :wait(delay) {
-    pause(edit connection, delay)
+    pause(edit connection, client, delay)
   }
 }
 
-fn pause(edit connection: listener.Connection, delay: Duration) {
-  connection.flush()
-  if tasks.sleep(delay) is not :woke { fail listener.EndReason.draining }
+// Only the client's own line waits. Whatever the others send it meanwhile goes at once.
+fn pause(edit connection: listener.Connection, client: ClientId, delay: Duration) {
+  deadline = Clock.monotonic() + delay
+  while Clock.monotonic() < deadline {
+    send_outbox(edit connection, client)
+    connection.flush()
+    connection.mark_idle()  // Otherwise a shutdown would reset the connection, with no goodbye.
+    _ = output_signal(client).wait_until(deadline - Clock.monotonic(), () => has_output(client))
+    if tasks.is_canceled() { fail listener.EndReason.draining }
+  }
 }
 
 // The listener calls this whenever a connection ends, unless handle_connection returned normally.
