@@ -1,7 +1,7 @@
 # Notes
 
 ## Open questions
-- Should a record count deals that its reader is no party to? The ticket counts a deal for each of its parties, but a record that everyone saw alike would tell cy that ann and bob had a deal, and who broke it. Rule 11 forbids that, and the ticket doesn't lift it. So my scoreboard counts only my own deals, and bob's record may look better to me than it does to someone he betrayed. Public records would need an exception to rule 11.
+None.
 
 ## What must always hold
 1. After every turn, each crab in the bucket rests on the floor or on a supported crab, one to a space.

@@ -69,6 +69,12 @@ The others wait two minutes for a player who's cut off in a game, but the room s
 even if the game ends or everyone else goes. With nobody there, the game goes on, and each phase runs
 its full time. Any other empty room closes at once.
 
+## Limits
+
+- A name isn't reserved between games. Once you're out of the room, anyone may join under yours.
+- Strangers who know a room's name can fill it, or keep it so busy that a `join` is refused.
+- A full server keeps no place for a returning player, whose `rejoin` has to wait for a free connection.
+
 ## What's proved
 
 **A turn,** for three to seven players and any orders that were accepted:

@@ -512,6 +512,30 @@ test "a deal among seven counts for each of them" {
   }
 }
 
+test "at a table of seven, each verdict reaches only its own parties" {
+  var scene = Scene(players: 7)
+  scene.agree(ann, "calm", "B3 grip")
+  scene.agree(5, "still", "G3 grip")
+  scene.play_turn()
+
+  (calm, still) = ("Deal ann calm: kept.", "Deal fay still: kept.")
+  due: List<List<Text>> = [[calm], [calm], [], [], [], [still], [still]]
+  for seat, verdicts in due { expect scene.verdicts(seat) == verdicts }
+  for seat, verdicts in due {
+    expect scene.ask(seat, "deals")
+      == if verdicts is [verdict] { "Turn 1: {verdict}" } else { "You have no deals." }
+  }
+
+  for (phases, screen) in [(0, "== Turn 2 of 12 =="), (22, "GAME OVER")] {
+    scene.time_out(phases)
+    for seat, verdicts in due {
+      shown = scene.rejoin(seat)
+      expect shown.contains(screen)
+      expect shown.lines().filter(line => line.contains("Deal")).map(line => "{line}") == verdicts
+    }
+  }
+}
+
 test "a player with the worst record still scores and wins" {
   var scene = Scene()
   scene.agree(ann, "stay", "A3 grip, B1 grip, C1 grip")
