@@ -158,6 +158,22 @@ its full time. Any other empty room closes at once.
   nothing. During a game it's shown nothing, and afterward it needs a name and key that were saved with
   that game. That just its players' keys are saved is only tested.
 
+**Being cut off:**
+
+- A player who's cut off in a game has the room held for ten minutes. Only their own `rejoin` during that
+  game, or the start of the next, ends the hold sooner. Meanwhile the room doesn't count as deserted, and
+  it accepts their key. That the server closes just the deserted rooms, and on time, is only tested.
+- With nobody connected or waited for, no phase ends before its deadline.
+
+**Talk:**
+
+- Each line that a message is broken into fits in 80 bytes and begins with its label, and together they
+  hold the whole message but for spaces at the breaks. Where the breaks fall is only tested, and so is
+  that all talk is sent as those lines, with the right label.
+- What a message costs its seat covers every byte that it sends any one reader, and what seven seats are
+  allowed each second comes to under 16,000 bytes. That seats are held to their allowance, and so that
+  talk never disconnects such a reader, is only tested.
+
 Except for those on a turn, these proofs don't rule out a panic or a slow reply. Those about a room
 cover joining, rejoining, leaving, being cut off, players' commands and time running out, as listed in
 src/secrecy.stet. That nothing else happens to a room is only tested.
@@ -175,9 +191,9 @@ src/secrecy.stet. That nothing else happens to a room is only tested.
 src/model.tests compares whole turns with a plain model of the rules, in random games and among tall
 piles. src/state.tests runs two servers that differ only in one player's orders and private messages,
 and compares what the others are sent. It also has players come and go at random, and checks when each
-game starts, who's in it and what each `rejoin` shows. Other tests use examples, games played in a
-mirror, and the real server on a simulated network. test/games.py plays forty games at once on the
-built server, and checks the crabs, the scores and the past results from what the players are shown.
-It also plays a game with the most and longest deals that the rules allow. src/room.tests compares deals
-and records with a plain model, and plays whole games with and without the deals that one player is no
-party to.
+game starts, who's in it, when its phases end, when the room closes and what each `rejoin` shows. Other
+tests use examples, games played in a mirror, and the real server on a simulated network, with slow
+readers and heavy talkers. test/games.py plays forty games at once on the built server, and checks the
+crabs, the scores and the past results from what the players are shown. It also plays a game with the
+most and longest deals that the rules allow. src/room.tests compares deals and records with a plain
+model, and plays whole games with and without the deals that one player is no party to.

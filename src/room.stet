@@ -1,5 +1,5 @@
 // A room, where a group gathers and plays one game after another.
-part promises, recaps, secrecy, starts, proofs/secrecy
+part holds, promises, recaps, secrecy, starts, proofs/secrecy
 
 import random
 import sha256
@@ -136,6 +136,10 @@ pub fn Room.new(pace: Pace) -> Room {
 
 // Whether the room should close, as nobody is in it and it's being held for nobody.
 pub fn Room.is_deserted(self, now: MonotonicTime) -> Bool {
+  claim every player in @seated() {
+    if player.holds_room_until is some(until) and now < until { not result }
+  }
+
   if @last_game is some(past) and past.seated.any(member => member.holds_room(now)) { return false }
   @members.all(member => member.presence is :away and not member.holds_room(now))
 }
@@ -498,6 +502,12 @@ fn Room.end_phase(edit self, now: MonotonicTime, edit post: Mail) {
     and (now >= current.countdown.deadline or every seat, member in @members {
       member.presence is :away
         or (seat < current.game.players.size and current.game.players[seat].has_finished)
+    })
+
+  // With nobody connected or waited for, a phase runs its full time.
+  proved require @play is some(current)
+    and (now >= current.countdown.deadline or any member in @members {
+      member.presence is :connected(_) or (member.presence is :cut_off(until) and now < until)
     })
 
   claim if (old self).is_taking_orders() { not @is_taking_orders() }

@@ -97,8 +97,11 @@ fn secret_in_rejoining(
   first = one.answer(event, now, edit first_mail)
   second = two.answer(event, now, edit second_mail)
 
-  // Only the last letter, which is the screen, can differ.
-  prove every i in 0..first_mail.size - 1 { first_mail[i] == second_mail[i] }
+  // Unless the turn has ended, only the last letter, which is the screen, can differ.
+  prove if one.is_taking_orders() or two.is_taking_orders() {
+    every i in 0..first_mail.size - 1 { first_mail[i] == second_mail[i] }
+  }
+
   proof_only(first == second and is_still_secret(one, two, seat, first_mail, second_mail))
 }
 
