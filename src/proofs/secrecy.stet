@@ -69,7 +69,6 @@ fn secret_in_bargaining(
     unfold Room.negotiate
     unfold Room.whisper
     unfold apply_dealing
-    cases event is :act(_, :negotiate(_))
   }
 
   keeps_secret(edit one, edit two, seat, event, now)
