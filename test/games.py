@@ -176,9 +176,33 @@ async def play_with_most_deals():
         player.writer.close()
 
 
+async def flood_one_player():
+    """Six players each paste 30 messages that need a label for every word, at a slow reader."""
+    ann = await Player().join("ann", "flood")
+    others = [await Player().join(f"p{i:015}", "flood") for i in range(6)]
+    await ann.read_until(f"{others[-1].name} joined.")
+    words = [f"{i:027}" for i in range(30 * 35)]
+    for player in others:
+        for start in range(0, len(words), 35):
+            player.send(f"tell ann {' '.join(words[start:start + 35])}")
+
+    heard = b""
+    while heard.count(b"\n") < 6 * len(words):
+        chunk = await ann.reader.read(1600)
+        assert chunk, f"the connection closed after: {heard[-200:]}"
+        heard += chunk
+        await asyncio.sleep(0.1)
+
+    for player in others:
+        assert re.findall(rf"^\[{player.name} to you\] (.*)", heard.decode(), re.M) == words
+    await all_send([ann, *others], "quit", "Goodbye.")
+    for player in [ann, *others]:
+        player.writer.close()
+
+
 async def play_all():
-    games = asyncio.gather(play_with_most_deals(), *map(play, range(ROOMS)))
-    _, *escapes = await asyncio.wait_for(games, 120)
+    games = asyncio.gather(play_with_most_deals(), flood_one_player(), *map(play, range(ROOMS)))
+    _, _, *escapes = await asyncio.wait_for(games, 120)
     assert sum(escapes) > 0, "no crab ever escaped"
     print(f"{ROOMS} games, {sum(escapes)} escapes")
 
