@@ -1089,3 +1089,66 @@ test "if parties accept and decline at once, they all hear of the same end" with
     expect all_send("done").contains("Deal {a} calm: kept.") == is_agreed
   })
 }
+
+test "ready is refused a second time, and once orders are open" with scenarios {
+  with_server(() => {
+    for name in trio { _ = send(name, "join {name}") }
+    for next_screen in ["BARGAIN (", "ORDERS ("] {
+      _ = send("ann", "ready")
+      expect send("ann", "ready") == "! You're already ready.\n"
+      for name in ["bob", "cy"] { _ = send(name, "ready") }
+      expect receive("ann").contains(next_screen)
+    }
+
+    expect send("ann", "ready") == "! Bargaining is over. Seal your orders with: done\n"
+  })
+}
+
+test "a message that isn't UTF-8, or is missing, is refused" with scenarios {
+  with_server(() => {
+    _ = send("ann", "join ann")
+    reply = write_bytes("ann", concat(["say ", [0xFF], "\n"]), 1s)
+    expect reply.bytes() == "! That line isn't UTF-8.\n" and not reply.is_closed()
+    expect send("ann", "say") == "! Type it like this: say MESSAGE\n"
+  })
+}
+
+test "a question mark gets just what help does" with scenarios {
+  with_server(() => {
+    _ = send("ann", "join ann")
+    help = send("ann", "help")
+    expect help.starts_with("== Commands ==\n") and send("ann", "?") == help
+  })
+}
+
+test "a player who had finished a phase comes back to see it end, if nobody else is waited for"
+    with scenarios {
+  with_server(() => {
+    rejoin = start_game_with_key()
+    _ = send("ann", "ready")
+    for name in trio { close(name) }
+    wait(125s)
+    shown = send("new", rejoin)
+    next = shown.cut_text("WAITING for the others (55s). You can still talk.\n").1
+      else panic("she isn't shown the phase that she finished")
+    expect next.starts_with("\n== Turn 1 of 12 ==") and next.contains("ORDERS (120s)")
+  })
+}
+
+test "a member who stalls in the middle of a line is dropped after a minute" with scenarios {
+  with_server(() => {
+    for name in ["ann", "bob"] { _ = send(name, "join {name}") }
+    _ = write_bytes("ann", "say hel", 200ms)
+    wait(55s)
+    expect send("bob", "look") == "In the room: ann, bob.\n"
+    expect receive_for("bob", 10s) == "ann left.\n"
+  })
+}
+
+test "a phase has to have some length" with scenarios {
+  scenarios.run(main, autostart: false, () => {
+    ended = scenarios.run_command("--listen 127.0.0.1:8090 --order-time 0s")
+    expect ended.exit_code == 2 and ended.stdout == ""
+    expect ended.stderr == "error: --order-time: has to be more than zero\n"
+  })
+}

@@ -81,6 +81,17 @@ test "a try plays out just the orders that it names, for its sender alone" {
   expect scene.room == before
 }
 
+test "a try says why a crab does or doesn't get over the one on its back" {
+  (orders, line) = each(
+    ("B1 climb up, A1 brace B1", "B1 climbs over C2 (strength 2 against hold 1)."),
+    ("C2 climb up, A3 climb right", "C2 can't climb over A3, which is climbing too."),
+    ("A3 climb left, B3 pull A3", "A3 can't climb, as it was pulled loose."),
+  )
+
+  var scene = Scene()
+  expect scene.ask(ann, "try {orders}").lines().has(line)
+}
+
 test "a try is refused whole for one bad order" {
   var scene = Scene()
   expect scene.ask(ann, "try D1 grip") == "! D1 isn't in the bucket."
@@ -549,6 +560,20 @@ test "a player with the worst record still scores and wins" {
     "  B bob: 1 point, kept 1 of 1 deal",
     "  C cy: 1 point, kept 1 of 1 deal",
   ]
+}
+
+test "two players with the most points share the win" {
+  var scene = Scene()
+  for orders in ["B3 climb left", "B3 climb up", "A2 climb left, C1 brace A2", "A2 climb up"] {
+    scene.play_turn(orders)
+  }
+
+  for _ in 5..=12 { scene.play_turn() }
+  shown = scene.receive(ann)
+  expect scoreboard(shown) == ["  A ann (you): 5 points", "  B bob: 5 points", "  C cy: 2 points"]
+  expect shown.lines().last()
+    == "GAME OVER: the cook has come for the bucket. ann and bob share the win! "
+      + "To play again, type: ready"
 }
 
 fn Scene.game(self) -> Game { @room.play?.game else panic("the game is over") }
