@@ -1,8 +1,8 @@
-import ./helpers { heap, named, plan }
+import ./helpers { heap, named, parse_orders }
 
 fn verdict(crab: Str, piles: Str, orders: Str) -> Verdict? {
   bucket = heap(piles)
-  judge(Forces(bucket, plan(bucket, orders)), named(crab))
+  judge(Forces(bucket, parse_orders(bucket, orders)), named(crab))
 }
 
 test "a crab rises one level, and one more for each brace that holds" {

@@ -1,8 +1,8 @@
 import random
-import ./helpers { heap, plan, random_orders }
+import ./helpers { heap, parse_orders, random_orders }
 
 fn told(piles: Str, orders: Str) -> List<Text> {
-  story(turn.resolve(heap(piles), plan(heap(piles), orders)))
+  story(turn.resolve(heap(piles), parse_orders(heap(piles), orders)))
 }
 
 expect told("A1 | B1", "") == ["Everyone grips, and nobody moves."]

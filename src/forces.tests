@@ -1,8 +1,8 @@
-import ./helpers { heap, named, plan }
+import ./helpers { heap, named, parse_orders }
 
 fn loose(piles: Str, orders: Str) -> Text {
   bucket = heap(piles)
-  Forces(bucket, plan(bucket, orders)).loose.map(crab => "{crab}").sorted().join(" ")
+  Forces(bucket, parse_orders(bucket, orders)).loose.map(crab => "{crab}").sorted().join(" ")
 }
 
 test "one pull takes a crab that isn't holding on" {

@@ -1,4 +1,4 @@
-// A short way to write positions and orders in tests.
+// Short ways for tests to write positions and orders, and to read what players are sent.
 import random
 import ./bucket { Bucket }
 import ./crab { Crab }
@@ -12,7 +12,7 @@ pub fn heap(piles: Str) -> Bucket {
 }
 
 // Reads orders such as "A1 climb left, B1 brace A1", which all have to be allowed.
-pub fn plan(bucket: Bucket, text: Str) -> Orders {
+pub fn parse_orders(bucket: Bucket, text: Str) -> Orders {
   var orders = Orders()
   for part in text.split(',') {
     [name, ..] = part.words().list() else continue
@@ -61,4 +61,12 @@ pub fn random_heap(edit rng: random.Rng) -> Bucket {
 
   rng.shuffle(edit piles)
   Bucket { piles }
+}
+
+pub const key_notice = "If you're cut off in a game: "
+
+// The `rejoin` line in what a player was sent on joining.
+pub fn rejoin_line(greeting: [u8]) -> Text {
+  rest = greeting.cut_bytes(key_notice).1 else panic("there's no key")
+  rest.cut('\n').0.utf8_lossy()
 }

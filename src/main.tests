@@ -3,26 +3,16 @@ import net
 import random
 import tasks
 import server/scenarios { checkpoint, close, send_sigterm, wait, write_bytes }
+import ./helpers { key_notice, rejoin_line }
 
 const trio = ["ann", "bob", "cy"]
 
-fn with_server(scenario: fn()) {
-  scenarios.run(main, settings: ["--listen", "127.0.0.1:8090"], scenario)
+// Options that aren't given keep the server's own defaults.
+fn with_server(options: Str = "", scenario: fn()) {
+  scenarios.run(main, settings: "--listen 127.0.0.1:8090 {options}".words().list(), scenario)
 }
 
-fn with_ready_time(time: Duration, scenario: fn()) {
-  settings: List<Text> = ["--listen=127.0.0.1:8090", "--ready-time={time}"]
-  scenarios.run(main, settings: settings, scenario)
-}
-
-fn with_phases_of(bargain_time: Duration, order_time: Duration, scenario: fn()) {
-  settings: List<Text> = [
-    "--listen=127.0.0.1:8090",
-    "--bargain-time={bargain_time}",
-    "--order-time={order_time}",
-  ]
-  scenarios.run(main, settings: settings, scenario)
-}
+const short_phases = "--bargain-time 5s --order-time 5s"
 
 // Sends a line on the named connection, which stays open, and returns all that it has yet to read.
 fn send(connection: Str, line: Str) -> Text {
@@ -166,7 +156,7 @@ fn begin_wait(length: Str) -> Text {
 
 test "someone who's left out stays connected, but is out of the room and has no key"
     with scenarios {
-  with_ready_time(5s, () => {
+  with_server("--ready-time 5s", () => {
     rejoin = begin_wait("5 seconds")
     wait(6s)
     for name in trio {
@@ -226,7 +216,7 @@ test "the start is off when too few are ready, and a later wait has its full len
 
 test "of those who get ready just as the wait runs out, each is seated or told why not"
     with scenarios {
-  with_ready_time(1s, () => {
+  with_server("--ready-time 1s", () => {
     late = ["eve", "fay", "gus"]
     for name in late { _ = send(name, "join {name}") }
     _ = begin_wait("1 second")
@@ -249,7 +239,7 @@ test "of those who get ready just as the wait runs out, each is seated or told w
 
 test "the ready aren't dropped for their silence while the wait runs" with scenarios {
   (wait_for_third, ready_time) = each((59m, 2m), (0m, 2h))
-  with_ready_time(ready_time, () => {
+  with_server("--ready-time {ready_time}", () => {
     for name in ["ann", "bob"] { _ = send(name, "join {name}\nready") }
     wait(wait_for_third)
     _ = send("dee", "join dee")
@@ -554,12 +544,16 @@ fn random_talk(edit rng: random.Rng) -> Text {
 // Takes the same seat on a new connection, or between games, comes back under another name. It does
 // nothing until its last `join` has been answered.
 fn Terminal.reconnect(edit self, is_playing: Bool, edit rng: random.Rng) {
-  if not @screen.contains("in a game: ") and not @screen.contains("! That room") { return }
-  rejoin = (@screen.cut_bytes("in a game: ").1 else "").cut('\n').0.utf8_lossy()
+  if not @screen.contains(key_notice) and not @screen.contains("! That room") { return }
   Net.close(@socket)
-  line = if is_playing { rejoin } else { "join {long_name(7 + rng.below(1_000_000))}" }
+  line = if is_playing {
+    rejoin_line(@screen)
+  } else {
+    "join {long_name(7 + rng.below(1_000_000))}"
+  }
+
   self = Terminal(fast, "{line}\n")
-  if is_playing { @screen.extend("in a game: {rejoin}\n") }
+  if is_playing { @screen.extend("{key_notice}{line}\n") }
 }
 
 test "whoever talks, and however they come and go, nobody is sent 16,000 bytes a second"
@@ -657,7 +651,7 @@ test "silent players can't hold up a game, and orders count even if they aren't 
 }
 
 test "players who have two hours for their orders may think for more than one" with scenarios {
-  with_phases_of(3m, 2h, () => {
+  with_server("--order-time 2h", () => {
     _ = start_game()
     expect all_send("ready").contains("ORDERS (7200s)")
     wait(65m)
@@ -668,7 +662,7 @@ test "players who have two hours for their orders may think for more than one" w
 test "silent players see their game through at any pace, and are dropped only after it"
     with scenarios {
   (wait_to_start, bargain_time, order_time) = (each(0m, 58m), each(1m, 9m), each(2m, 70m))
-  with_phases_of(bargain_time, order_time, () => {
+  with_server("--bargain-time {bargain_time} --order-time {order_time}", () => {
     _ = send("stranger", "help")
     for name in ["ann", "bob"] { _ = send(name, "join {name}\nready") }
     wait(wait_to_start)
@@ -687,10 +681,7 @@ test "silent players see their game through at any pace, and are dropped only af
 }
 
 // Joins on a connection of the same name, and returns the line that gives the seat back.
-fn join_with_key(name: Str) -> Text {
-  greeting = send_until(name, "join {name}", "in a game: ")
-  (greeting.cut_text("in a game: ").1 else panic("there's no key")).trim()
-}
+fn join_with_key(name: Str) -> Text { rejoin_line(send_until(name, "join {name}", key_notice)) }
 
 // Starts a game, and returns the line that gives ann her seat back.
 fn start_game_with_key() -> Text {
@@ -715,7 +706,7 @@ test "a player who's cut off is waited for, and comes back to her orders" with s
 }
 
 test "a player who was cut off learns what happened, and who won" with scenarios {
-  with_phases_of(5s, 5s, () => {
+  with_server(short_phases, () => {
     rejoin = start_game_with_key()
     close("ann")
     wait(15s)
@@ -769,7 +760,7 @@ fn finish_game_without_cy() -> (Text, Text) {
 }
 
 test "a player who has lost their place sees the last game from outside" with scenarios {
-  with_phases_of(5s, 5s, () => {
+  with_server(short_phases, () => {
     (_, rejoin) = finish_game_without_cy()
     shown = send("cy", rejoin)
     expect shown.count("== Results of turn ") == 12 and shown.contains("== Turn 12 of 12 ==\n  4 ")
@@ -790,7 +781,7 @@ fn is_turned_away(rejoin: Str) -> Bool {
 }
 
 test "a finished game is shown only to its keys, and only until the next starts" with scenarios {
-  with_phases_of(5s, 5s, () => {
+  with_server(short_phases, () => {
     (ann, cy) = finish_game_without_cy()
     expect is_turned_away("rejoin cy beach 00") and is_turned_away(ann.replace("ann", "cy"))
     expect not is_turned_away(cy)
@@ -802,7 +793,7 @@ test "a finished game is shown only to its keys, and only until the next starts"
 }
 
 test "a finished game goes with its room, which those outside don't keep open" with scenarios {
-  with_phases_of(5s, 5s, () => {
+  with_server(short_phases, () => {
     (_, rejoin) = finish_game_without_cy()
     wait(7m)  // The room is no longer held for cy.
     expect send("cy", rejoin).contains("GAME OVER")
@@ -878,7 +869,7 @@ test "a player who's cut off at the end has ten minutes to learn who won" with s
 }
 
 test "the next game replaces one that a room was being held for" with scenarios {
-  with_phases_of(5s, 5s, () => {
+  with_server(short_phases, () => {
     rejoin = cut_everyone_off()
     wait(3m)
     expect not is_turned_away(rejoin)
@@ -891,7 +882,7 @@ test "the next game replaces one that a room was being held for" with scenarios 
 }
 
 test "someone who joined after a game isn't shown it" with scenarios {
-  with_phases_of(5s, 5s, () => {
+  with_server(short_phases, () => {
     _ = finish_game_without_cy()
     _ = send("newcomer", "quit")
     expect send("new", join_with_key("cy")).contains("cy is back.\nIn the room: ")

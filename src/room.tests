@@ -249,10 +249,16 @@ fn Scene.order(edit self, orders: Str) {
   }
 }
 
+fn lines_with(word: Str, shown: Str) -> List<Text> {
+  shown.lines().filter(line => line.contains(word)).map(line => "{line}")
+}
+
+fn deals_in(shown: Str) -> List<Text> { lines_with("Deal", shown) }
+
 // Returns the lines about deals in a player's mail, which have to come right after the results.
 fn Scene.verdicts(edit self, seat: Seat) -> List<Text> {
   shown = @receive(seat)
-  lines = shown.lines().filter(line => line.contains("Deal")).map(line => "{line}")
+  lines = deals_in(shown)
   results = shown.cut_text("== Results ==\n").1 else panic("no turn was resolved")
   expect results.cut_text("\n\n").0.ends_with(lines.join("\n"))
   lines
@@ -393,9 +399,7 @@ fn Scene.play_turn(edit self, orders: Str = "") {
   @time_out()
 }
 
-fn scoreboard(shown: Str) -> List<Text> {
-  shown.lines().filter(line => line.contains(" point")).map(line => "{line}")
-}
+fn scoreboard(shown: Str) -> List<Text> { lines_with(" point", shown) }
 
 // What follows "kept" on each line of the scoreboard.
 fn records(shown: Str) -> List<Text> {
@@ -542,7 +546,7 @@ test "at a table of seven, each verdict reaches only its own parties" {
     for seat, verdicts in due {
       shown = scene.rejoin(seat)
       expect shown.contains(screen)
-      expect shown.lines().filter(line => line.contains("Deal")).map(line => "{line}") == verdicts
+      expect deals_in(shown) == verdicts
     }
   }
 }
@@ -677,10 +681,6 @@ fn random_move(
   }
 }
 
-fn Scene.deal_lines(edit self, seat: Seat) -> List<Text> {
-  @receive(seat).lines().filter(line => line.contains("Deal")).map(line => "{line}")
-}
-
 test "deals go as a plain model says" (seed: u64) {
   var scene = Scene(), rng = random.new(seed), told = List.filled(3, List<(Promise, Text)>())
   for _ in 0..3 {
@@ -701,7 +701,7 @@ test "deals go as a plain model says" (seed: u64) {
     scene.all_send("ready")
     for seat in [ann, bob, cy] {
       own = promises.filter(promise => promise.parties.has(seat) and not promise.has_ended)
-      expect scene.deal_lines(seat)
+      expect deals_in(scene.receive(seat))
         == own
             .filter(promise => promise.waiting != [])
             .map(promise => "Deal {promise.name}: lapsed.")

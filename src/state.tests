@@ -2,6 +2,7 @@ import random
 import sim
 import system
 import ./game { Phase }
+import ./helpers { key_notice, rejoin_line }
 import ./timer
 
 fn empty_state() -> State {
@@ -90,14 +91,13 @@ test "however players come and go, nothing is left once they've all gone" (seed:
 
     state.run(edit tx, clients[who], command.parse(line) else panic("it's blank")) catch _ {}
     outbox = state.take_outbox(clients[who])
-    if outbox.text.cut_text("in a game: ").1 is some(rejoin) { rejoin_lines[who] = rejoin }
+    if outbox.text.contains(key_notice) { rejoin_lines[who] = rejoin_line(outbox.text) }
     if outbox.is_last or rng.below(30) == 0 {
       state.disconnect(edit tx, clients[who])
       clients[who] = state.connect(edit tx)
     }
 
-    _ = tasks.sleep(20s)
-    for name in state.due_rooms() { state.tick_room(edit tx, name) }
+    state.pass_time(edit tx, 20s)
     expect state.due_rooms() == []
   }
 
@@ -125,8 +125,7 @@ fn random_order(edit rng: random.Rng) -> Text {
 test "nothing sent to a player depends on another's orders or private messages" (seed: u64) {
   var state = empty_state(), tx = Tx.for_test(), rng = random.new(seed)
   var clients = ["ann", "bob", "cy"].map(name => state.enter(edit tx, name, "beach"))
-  greeting = state.take_outbox(clients[2]).text
-  rejoin = greeting.cut_text("in a game: ").1 else panic("there's no key")
+  rejoin = rejoin_line(state.take_outbox(clients[2]).text)
   for client in clients { state.type_line(edit tx, client, "ready") }
 
   var worlds = [state, state]
@@ -153,7 +152,7 @@ test "nothing sent to a player depends on another's orders or private messages" 
       _ = tasks.sleep(if phase is :bargaining { 1500ms } else { 1s })
       for edit world in worlds {
         world.type_line(edit tx, clients[who], line)
-        for name in world.due_rooms() { world.tick_room(edit tx, name) }
+        world.tick_due_rooms(edit tx)
       }
 
       if is_rejoining {
@@ -185,9 +184,13 @@ test "nothing sent to a player depends on another's orders or private messages" 
   expect worlds[0].take_outbox(clients[2]).text.contains("ORDERS (10s)")
 }
 
+fn State.tick_due_rooms(edit self, edit tx: Tx) {
+  for name in @due_rooms() { @tick_room(edit tx, name) }
+}
+
 fn State.pass_time(edit self, edit tx: Tx, time: Duration) {
   _ = tasks.sleep(time)
-  for name in @due_rooms() { @tick_room(edit tx, name) }
+  @tick_due_rooms(edit tx)
 }
 
 type Standing = outside | idle | ready
@@ -198,8 +201,7 @@ type Guest { name: Text, client: ClientId, rejoin: Text = "", standing: Standing
 // Leaves the greeting in the guest's outbox.
 fn Guest.join(edit self, edit state: State, edit tx: Tx) {
   state.type_line(edit tx, @client, "join {@name}")
-  greeting = state.clients.at(@client).outbox.text
-  @rejoin = greeting.cut_text("in a game: ").1 else panic("there's no key")
+  @rejoin = rejoin_line(state.clients.at(@client).outbox.text)
   @standing = :idle
 }
 
@@ -308,8 +310,7 @@ test "whoever arrives during the wait is told, alone, how long is left" {
   (eve, eve_again) = (state.connect(edit tx), state.connect(edit tx))
   greeting = state.ask(edit tx, eve, "join eve")
   expect greeting.count(notice) == 1
-  rejoin = greeting.cut_text("in a game: ").1 else panic("there's no key")
-  expect state.ask(edit tx, eve_again, rejoin) == "eve is back.\n{roll_call}{notice}"
+  expect state.ask(edit tx, eve_again, rejoin_line(greeting)) == "eve is back.\n{roll_call}{notice}"
   for client in clients {
     expect state.take_outbox(client).text == "eve joined. {roll_call}eve is back.\n"
   }

@@ -1,7 +1,9 @@
 import random
-import ./helpers { heap, named, plan, random_orders }
+import ./helpers { heap, named, parse_orders, random_orders }
 
-fn outcome(piles: Str, orders: Str) -> Outcome { resolve(heap(piles), plan(heap(piles), orders)) }
+fn outcome(piles: Str, orders: Str) -> Outcome {
+  resolve(heap(piles), parse_orders(heap(piles), orders))
+}
 
 fn after(piles: Str, orders: Str) -> Bucket { outcome(piles, orders).bucket }
 
