@@ -54,6 +54,64 @@ fn Scene.all_send(edit self, line: Str) {
   for seat in 0..@room.members.size { @send(seat, line) }
 }
 
+// Sends a line, and returns what ann, bob and cy each get.
+fn Scene.heard(edit self, seat: Seat, line: Str) -> List<Text> {
+  @post.clear()
+  @send(seat, line)
+  [ann, bob, cy].map(reader => @receive(reader))
+}
+
+fn to_all(line: Str) -> List<Text> { [line, line, line] }
+
+fn Scene.rejoin(edit self, seat: Seat) -> Text {
+  @post.clear()
+  _ = @room.rejoin(names[seat], "key", ClientId(seat), @now, edit @post)
+  @receive(seat)
+}
+
+// Lets the time run out on this many phases.
+fn Scene.time_out(edit self, phases: Int = 1) {
+  for _ in 0..phases {
+    @now += 3m
+    _ = @room.tick(@now, edit @post)
+  }
+}
+
+fn owner(order: Str) -> Int { Int(order[0]) - 'A' }
+
+// Gives each of these orders, as the owner of its crab.
+fn Scene.order(edit self, orders: Str) {
+  for order in orders.split(',') {
+    if order != "" {
+      expect @ask(owner(order.trim()), order).starts_with("Your orders")
+    }
+  }
+}
+
+// Ends the turn with just these orders, and leaves only the mail about its end to be read.
+fn Scene.play_turn(edit self, orders: Str = "") {
+  @time_out()
+  @post.clear()
+  @order(orders)
+  @time_out()
+}
+
+// Has one player make an offer, and the others accept it if they're parties.
+fn Scene.agree(edit self, proposer: Seat, title: Str, terms: Str) {
+  @send(proposer, "offer {title} {terms}")
+  @all_send("accept {names[proposer]} {title}")
+}
+
+fn lines_with(word: Str, shown: Str) -> List<Text> {
+  shown.lines().filter(line => line.contains(word)).map(line => "{line}")
+}
+
+fn deals_in(shown: Str) -> List<Text> { lines_with("Deal", shown) }
+
+fn scoreboard(shown: Str) -> List<Text> { lines_with(" point", shown) }
+
+// == Plans ==
+
 test "a try plays out just the orders that it names, for its sender alone" {
   var scene = Scene()
   alone = scene.ask(ann, "try A3 climb left")
@@ -100,14 +158,6 @@ test "a try is refused whole for one bad order" {
     == "! A1 is pinned under B2, so it can only grip, brace or climb up."
 }
 
-// Lets the time run out on this many phases.
-fn Scene.time_out(edit self, phases: Int = 1) {
-  for _ in 0..phases {
-    @now += 3m
-    _ = @room.tick(@now, edit @post)
-  }
-}
-
 test "plans and deals need a game" {
   var scene = Scene()
   scene.time_out(24)
@@ -116,12 +166,7 @@ test "plans and deals need a game" {
   }
 }
 
-// Sends a line, and returns what ann, bob and cy each get.
-fn Scene.heard(edit self, seat: Seat, line: Str) -> List<Text> {
-  @post.clear()
-  @send(seat, line)
-  [ann, bob, cy].map(reader => @receive(reader))
-}
+// == Making deals ==
 
 const tower_offer = "offer Tower B2 brace C3, A3 climb left"
 const tower_open = "Deal ann tower: A3 climb left, B2 brace C3. Waiting for bob."
@@ -141,8 +186,6 @@ test "a deal is agreed between its parties, even after ready, and nobody else he
   expect scene.ask(bob, "decline ann tower") == "! An agreed deal can't be declined."
   expect scene.ask(cy, "decline ann tower") == no_offer
 }
-
-fn to_all(line: Str) -> List<Text> { [line, line, line] }
 
 test "each party accepts once, and any of them may decline until all have" {
   var scene = Scene()
@@ -238,22 +281,7 @@ test "when orders open, offers that aren't agreed lapse, and the dealing is over
   expect not scene.post.any(letter => letter.text.contains("calm"))
 }
 
-fn owner(order: Str) -> Int { Int(order[0]) - 'A' }
-
-// Gives each of these orders, as the owner of its crab.
-fn Scene.order(edit self, orders: Str) {
-  for order in orders.split(',') {
-    if order != "" {
-      expect @ask(owner(order.trim()), order).starts_with("Your orders")
-    }
-  }
-}
-
-fn lines_with(word: Str, shown: Str) -> List<Text> {
-  shown.lines().filter(line => line.contains(word)).map(line => "{line}")
-}
-
-fn deals_in(shown: Str) -> List<Text> { lines_with("Deal", shown) }
+// == Verdicts ==
 
 // Returns the lines about deals in a player's mail, which have to come right after the results.
 fn Scene.verdicts(edit self, seat: Seat) -> List<Text> {
@@ -319,12 +347,6 @@ test "verdicts come in the order offered, and name players by seat and crabs by 
     == ["Deal cy all: broken by ann (A1), bob (B2, B3) and cy (C1).", "Deal ann all: kept."]
 }
 
-fn Scene.rejoin(edit self, seat: Seat) -> Text {
-  @post.clear()
-  _ = @room.rejoin(names[seat], "key", ClientId(seat), @now, edit @post)
-  @receive(seat)
-}
-
 test "a returning player is shown their offers, and their verdicts after each turn's results" {
   var scene = Scene()
   scene.room.lose_connection("bob", scene.now, edit scene.post)
@@ -383,23 +405,33 @@ test "deals lists a player's verdicts and then their live deals, and a new game 
   expect scene.ask(ann, "deals") == "You have no deals."
 }
 
-// Has one player make an offer, and the others accept it if they're parties.
-fn Scene.agree(edit self, proposer: Seat, title: Str, terms: Str) {
-  @send(proposer, "offer {title} {terms}")
-  @all_send("accept {names[proposer]} {title}")
+test "at a table of seven, each verdict reaches only its own parties" {
+  var scene = Scene(players: 7)
+  scene.agree(ann, "calm", "B3 grip")
+  scene.agree(5, "still", "G3 grip")
+  scene.play_turn()
+
+  (calm, still) = ("Deal ann calm: kept.", "Deal fay still: kept.")
+  due: List<List<Text>> = [[calm], [calm], [], [], [], [still], [still]]
+  for seat, verdicts in due { expect scene.verdicts(seat) == verdicts }
+  for seat, verdicts in due {
+    expect scene.ask(seat, "deals")
+      == if verdicts is [verdict] { "Turn 1: {verdict}" } else { "You have no deals." }
+  }
+
+  for (phases, screen) in [(0, "== Turn 2 of 12 =="), (22, "GAME OVER")] {
+    scene.time_out(phases)
+    for seat, verdicts in due {
+      shown = scene.rejoin(seat)
+      expect shown.contains(screen)
+      expect deals_in(shown) == verdicts
+    }
+  }
 }
+
+// == Records and winners ==
 
 const calm_terms = "A3 grip, B3 grip, C3 grip"
-
-// Ends the turn with just these orders, and leaves only the mail about its end to be read.
-fn Scene.play_turn(edit self, orders: Str = "") {
-  @time_out()
-  @post.clear()
-  @order(orders)
-  @time_out()
-}
-
-fn scoreboard(shown: Str) -> List<Text> { lines_with(" point", shown) }
 
 // What follows "kept" on each line of the scoreboard.
 fn records(shown: Str) -> List<Text> {
@@ -527,30 +559,6 @@ test "a deal among seven counts for each of them" {
   }
 }
 
-test "at a table of seven, each verdict reaches only its own parties" {
-  var scene = Scene(players: 7)
-  scene.agree(ann, "calm", "B3 grip")
-  scene.agree(5, "still", "G3 grip")
-  scene.play_turn()
-
-  (calm, still) = ("Deal ann calm: kept.", "Deal fay still: kept.")
-  due: List<List<Text>> = [[calm], [calm], [], [], [], [still], [still]]
-  for seat, verdicts in due { expect scene.verdicts(seat) == verdicts }
-  for seat, verdicts in due {
-    expect scene.ask(seat, "deals")
-      == if verdicts is [verdict] { "Turn 1: {verdict}" } else { "You have no deals." }
-  }
-
-  for (phases, screen) in [(0, "== Turn 2 of 12 =="), (22, "GAME OVER")] {
-    scene.time_out(phases)
-    for seat, verdicts in due {
-      shown = scene.rejoin(seat)
-      expect shown.contains(screen)
-      expect deals_in(shown) == verdicts
-    }
-  }
-}
-
 test "a player with the worst record still scores and wins" {
   var scene = Scene()
   scene.agree(ann, "stay", "A3 grip, B1 grip, C1 grip")
@@ -579,6 +587,8 @@ test "two players with the most points share the win" {
     == "GAME OVER: the cook has come for the bucket. ann and bob share the win! "
       + "To play again, type: ready"
 }
+
+// == Random deals ==
 
 fn Scene.game(self) -> Game { @room.play?.game else panic("the game is over") }
 

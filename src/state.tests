@@ -1,3 +1,4 @@
+// The shared state, driven a line at a time with no network, mostly by random players.
 import random
 import sim
 import system
@@ -15,20 +16,56 @@ fn State.enter(edit self, edit tx: Tx, name: Str, room: Str) -> ClientId {
   client
 }
 
-test "a client that never reads is dropped, and the others carry on" {
-  var state = empty_state(), tx = Tx.for_test()
-  ann = state.enter(edit tx, "ann", "beach")
-  bob = state.enter(edit tx, "bob", "beach")
-  for _ in 0..400 {
-    state.run(edit tx, ann, :act(:say("x".repeat(990))))
-    expect not state.take_outbox(ann).is_last
-    _ = tasks.sleep(1s)
+fn State.type_line(edit self, edit tx: Tx, client: ClientId, line: Str) {
+  @run(edit tx, client, command.parse(line) else panic("it's blank")) catch Refusal { reason } {
+    @send(edit tx, client, "! {reason}")
   }
-
-  outbox = state.take_outbox(bob)
-  expect outbox.is_last and outbox.text.ends_with("x\n! You fell too far behind.\n")
-  expect outbox.text.size < 281_000
 }
+
+// Types a line, and returns just the reply.
+fn State.ask(edit self, edit tx: Tx, client: ClientId, line: Str) -> Text {
+  _ = @take_outbox(client)
+  @type_line(edit tx, client, line)
+  @take_outbox(client).text
+}
+
+fn State.tick_due_rooms(edit self, edit tx: Tx) {
+  for name in @due_rooms() { @tick_room(edit tx, name) }
+}
+
+fn State.pass_time(edit self, edit tx: Tx, time: Duration) {
+  _ = tasks.sleep(time)
+  @tick_due_rooms(edit tx)
+}
+
+// An order for any crab, which may well be refused.
+fn random_order(edit rng: random.Rng) -> Text {
+  crabs = ["a1", "a2", "a3", "b1", "b2", "b3", "c1", "c2", "c3"]
+  target = crabs[rng.below(9)]
+  orders: List<Text> = ["climb left", "climb right", "climb up", "brace {target}", "pull {target}"]
+  "{crabs[rng.below(9)]} {orders[rng.below(5)]}"
+}
+
+type Standing = outside | idle | ready
+
+// Someone who comes to the usual room. `standing` is where their own lines should have left them.
+type Guest { name: Text, client: ClientId, rejoin: Text = "", standing: Standing = :outside }
+
+// Leaves the greeting in the guest's outbox.
+fn Guest.join(edit self, edit state: State, edit tx: Tx) {
+  state.type_line(edit tx, @client, "join {@name}")
+  @rejoin = rejoin_line(state.clients.at(@client).outbox.text)
+  @standing = :idle
+}
+
+fn Guest.reconnect(edit self, edit state: State, edit tx: Tx) {
+  state.disconnect(edit tx, @client)
+  @client = state.connect(edit tx)
+  _ = state.take_outbox(@client)
+  @standing = :outside
+}
+
+// == Closing rooms ==
 
 test "a room that's abandoned takes only its own clients with it" {
   var state = empty_state(), tx = Tx.for_test()
@@ -107,19 +144,7 @@ test "however players come and go, nothing is left once they've all gone" (seed:
   expect state.rooms.is_empty() and state.clients.is_empty()
 }
 
-fn State.type_line(edit self, edit tx: Tx, client: ClientId, line: Str) {
-  @run(edit tx, client, command.parse(line) else panic("it's blank")) catch Refusal { reason } {
-    @send(edit tx, client, "! {reason}")
-  }
-}
-
-// An order for any crab, which may well be refused.
-fn random_order(edit rng: random.Rng) -> Text {
-  crabs = ["a1", "a2", "a3", "b1", "b2", "b3", "c1", "c2", "c3"]
-  target = crabs[rng.below(9)]
-  orders: List<Text> = ["climb left", "climb right", "climb up", "brace {target}", "pull {target}"]
-  "{crabs[rng.below(9)]} {orders[rng.below(5)]}"
-}
+// == Secrets ==
 
 // Two servers get the same lines, but for what ann orders and what she tells bob.
 test "nothing sent to a player depends on another's orders or private messages" (seed: u64) {
@@ -184,33 +209,7 @@ test "nothing sent to a player depends on another's orders or private messages" 
   expect worlds[0].take_outbox(clients[2]).text.contains("ORDERS (10s)")
 }
 
-fn State.tick_due_rooms(edit self, edit tx: Tx) {
-  for name in @due_rooms() { @tick_room(edit tx, name) }
-}
-
-fn State.pass_time(edit self, edit tx: Tx, time: Duration) {
-  _ = tasks.sleep(time)
-  @tick_due_rooms(edit tx)
-}
-
-type Standing = outside | idle | ready
-
-// Someone who comes to the usual room. `standing` is where their own lines should have left them.
-type Guest { name: Text, client: ClientId, rejoin: Text = "", standing: Standing = :outside }
-
-// Leaves the greeting in the guest's outbox.
-fn Guest.join(edit self, edit state: State, edit tx: Tx) {
-  state.type_line(edit tx, @client, "join {@name}")
-  @rejoin = rejoin_line(state.clients.at(@client).outbox.text)
-  @standing = :idle
-}
-
-fn Guest.reconnect(edit self, edit state: State, edit tx: Tx) {
-  state.disconnect(edit tx, @client)
-  @client = state.connect(edit tx)
-  _ = state.take_outbox(@client)
-  @standing = :outside
-}
+// == The wait for a game ==
 
 fn Guest.act_between_games(edit self, edit state: State, edit tx: Tx, edit rng: random.Rng) {
   if @standing is :outside { return @join(edit state, edit tx) }
@@ -319,6 +318,8 @@ test "whoever arrives during the wait is told, alone, how long is left" {
   expect state.take_outbox(clients[0]).text.contains("== Turn 1 of 12 ==")
 }
 
+// == Leaving and coming back ==
+
 // What a room has been told of its game, as noted by a player who never leaves.
 type Witness { client: ClientId, turns: Int = 0, results: Text = "", last_screen: Text = "" }
 
@@ -329,13 +330,6 @@ fn Witness.listen(edit self, edit state: State) {
   @turns += 1
   @results += "\n== Results of turn {@turns} ==\n{told[..screen_start]}"
   @last_screen = told[screen_start..].replace(" (you)", "")
-}
-
-// Types a line, and returns just the reply.
-fn State.ask(edit self, edit tx: Tx, client: ClientId, line: Str) -> Text {
-  _ = @take_outbox(client)
-  @type_line(edit tx, client, line)
-  @take_outbox(client).text
 }
 
 fn Guest.act_in_game(
@@ -421,60 +415,6 @@ test "whenever a player returns, they're shown just what the room was told of th
       }
     }
   }
-}
-
-// Words of any length, with characters of every size and other blanks, between runs of spaces.
-fn random_message(edit rng: random.Rng) -> Text {
-  var message = ""
-  for _ in 0..=rng.below(40) {
-    for _ in 0..=rng.below([3, 12, 90][rng.below(3)]) {
-      message += ["x", "x", "x", "]", "é", "\u{a0}", "\u{3000}", "🦀"][rng.below(8)]
-    }
-
-    message += " ".repeat(1 + rng.below([1, 3, 90][rng.below(3)]))
-  }
-
-  message.first_bytes(978).trim_end()
-}
-
-// Checks that these lines are the whole message, each labeled and as full as 80 bytes allow.
-fn expect_talk(lines: [Str], label: Str, message: Str) {
-  var rest = message
-  for line in lines {
-    expect line.size <= 80 and line.starts_with(label) and not line.ends_with(" ")
-    words = line[label.size..]
-    expect rest.starts_with(words)
-    gap = rest.skip(words.size, " ") - words.size
-    rest = rest[words.size + gap..]
-    next_char = rest.char_list().first() else continue
-    if gap > 0 {
-      expect line.size + gap + rest.cut(' ').0.size > 80
-    } else {
-      expect line.size + next_char.utf8_size() > 80 and not words.has(' ')
-    }
-  }
-
-  expect rest == ""
-}
-
-test "all talk comes in lines that fit and have its label, and only spaces at breaks are lost" (
-  seed: u64,
-) {
-  var state = empty_state(), tx = Tx.for_test(), rng = random.new(seed)
-  names = ["a", "b", "c"].map(letter => letter.repeat(1 + rng.below(16)))
-  clients = names.map(name => state.enter(edit tx, name, "beach"))
-  for client in clients { _ = state.take_outbox(client) }
-  message = random_message(edit rng)
-
-  state.type_line(edit tx, clients[0], "say {message}")
-  for client in clients {
-    expect_talk(state.take_outbox(client).text.lines(), "[{names[0]}] ", message)
-  }
-
-  state.type_line(edit tx, clients[0], "tell {names[1]} {message}")
-  expect_talk(state.take_outbox(clients[0]).text.lines(), "[to {names[1]}] ", message)
-  expect_talk(state.take_outbox(clients[1]).text.lines(), "[{names[0]} to you] ", message)
-  expect not state.has_output(clients[2])
 }
 
 // A plain model of who's in a game, and how far it has got. Times are in seconds.
@@ -566,6 +506,62 @@ test "however players come and go, phases end on time, and the room lasts just a
   }
 }
 
+// == Talk ==
+
+// Words of any length, with characters of every size and other blanks, between runs of spaces.
+fn random_message(edit rng: random.Rng) -> Text {
+  var message = ""
+  for _ in 0..=rng.below(40) {
+    for _ in 0..=rng.below([3, 12, 90][rng.below(3)]) {
+      message += ["x", "x", "x", "]", "é", "\u{a0}", "\u{3000}", "🦀"][rng.below(8)]
+    }
+
+    message += " ".repeat(1 + rng.below([1, 3, 90][rng.below(3)]))
+  }
+
+  message.first_bytes(978).trim_end()
+}
+
+// Checks that these lines are the whole message, each labeled and as full as 80 bytes allow.
+fn expect_talk(lines: [Str], label: Str, message: Str) {
+  var rest = message
+  for line in lines {
+    expect line.size <= 80 and line.starts_with(label) and not line.ends_with(" ")
+    words = line[label.size..]
+    expect rest.starts_with(words)
+    gap = rest.skip(words.size, " ") - words.size
+    rest = rest[words.size + gap..]
+    next_char = rest.char_list().first() else continue
+    if gap > 0 {
+      expect line.size + gap + rest.cut(' ').0.size > 80
+    } else {
+      expect line.size + next_char.utf8_size() > 80 and not words.has(' ')
+    }
+  }
+
+  expect rest == ""
+}
+
+test "all talk comes in lines that fit and have its label, and only spaces at breaks are lost" (
+  seed: u64,
+) {
+  var state = empty_state(), tx = Tx.for_test(), rng = random.new(seed)
+  names = ["a", "b", "c"].map(letter => letter.repeat(1 + rng.below(16)))
+  clients = names.map(name => state.enter(edit tx, name, "beach"))
+  for client in clients { _ = state.take_outbox(client) }
+  message = random_message(edit rng)
+
+  state.type_line(edit tx, clients[0], "say {message}")
+  for client in clients {
+    expect_talk(state.take_outbox(client).text.lines(), "[{names[0]}] ", message)
+  }
+
+  state.type_line(edit tx, clients[0], "tell {names[1]} {message}")
+  expect_talk(state.take_outbox(clients[0]).text.lines(), "[to {names[1]}] ", message)
+  expect_talk(state.take_outbox(clients[1]).text.lines(), "[{names[0]} to you] ", message)
+  expect not state.has_output(clients[2])
+}
+
 test "the longest message goes at once, even to its own sender, who gets both copies" {
   var state = empty_state(), tx = Tx.for_test()
   name = "x".repeat(16)
@@ -573,4 +569,19 @@ test "the longest message goes at once, even to its own sender, who gets both co
   words = " {"y".repeat(each(1..=60))}" + each("", " z", "🦀 z")
   line = "tell {name}" + words.repeat(500)
   expect state.ask(edit tx, client, line.first_bytes(1000)).starts_with("[{name} to you] y")
+}
+
+test "a client that never reads is dropped, and the others carry on" {
+  var state = empty_state(), tx = Tx.for_test()
+  ann = state.enter(edit tx, "ann", "beach")
+  bob = state.enter(edit tx, "bob", "beach")
+  for _ in 0..400 {
+    state.run(edit tx, ann, :act(:say("x".repeat(990))))
+    expect not state.take_outbox(ann).is_last
+    _ = tasks.sleep(1s)
+  }
+
+  outbox = state.take_outbox(bob)
+  expect outbox.is_last and outbox.text.ends_with("x\n! You fell too far behind.\n")
+  expect outbox.text.size < 281_000
 }
