@@ -4,8 +4,8 @@ import net
 import tasks
 import server/listener
 import ./room { Pace }
+import ./session
 import ./state { Shared }
-import ./talk
 import ./timer
 
 type PhaseLength = Duration where it > 0s, "has to be more than zero"
@@ -31,10 +31,10 @@ fn main() {
     has_listened = listener.serve(
       options.listen.host,
       options.listen.port,
-      talk.options,
+      session.options,
       port => Console.line("listening on {options.listen.line_with_port(port)}"),
-      connection => talk.handle_connection(edit connection),
-      talk.send_goodbye,
+      connection => session.handle_connection(edit connection),
+      session.send_goodbye,
       background: timer.run,
     )
     if not has_listened { tasks.quit(1) }
