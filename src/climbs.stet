@@ -1,10 +1,10 @@
-// Decides which climbs succeed. No verdict depends on another, so they can be made in any order.
+// Decides which climbs succeed. No result depends on another, so they can be judged in any order.
 import ./bucket { Bucket }
 import ./crab { Crab }
 import ./forces { Forces }
 import ./orders { Direction }
 
-pub type Verdict =
+pub type ClimbResult =
   | mounts(pile: Int)       // It gets to the top of that pile, which at the rim may be its own.
   | overtakes(rider: Crab)  // It trades places with the crab on its back.
   | pulled_loose
@@ -74,7 +74,7 @@ pub spec fn gets_over(forces: Forces, crab: Crab, rider: Crab) -> Bool {
 }
 
 // Returns none if the crab wasn't told to climb.
-pub fn judge(forces: Forces, crab: Crab) -> Verdict? {
+pub fn judge(forces: Forces, crab: Crab) -> ClimbResult? {
   proved require forces.orders.suit(forces.bucket)
 
   // A climb succeeds only if it's stronger than all that opposes it, so a tie moves nobody.
@@ -117,7 +117,7 @@ pub proof fn climbers_never_collide(forces: Forces, one: Crab, two: Crab) {
   }
 }
 
-fn judge_overtaking(forces: Forces, crab: Crab, rider: Crab) -> Verdict {
+fn judge_overtaking(forces: Forces, crab: Crab, rider: Crab) -> ClimbResult {
   if forces.loose.has(rider) or forces.orders.given_to(rider) is :climb(_) {
     :no_foothold(rider)
   } else if forces.strength(crab) > forces.hold(rider) {

@@ -1,6 +1,6 @@
 // Puts a turn's outcome into words: what came of every order, and why.
 import ./bucket { Bucket, rim }
-import ./climbs { Verdict, judge }
+import ./climbs { ClimbResult, judge }
 import ./crab { Crab }
 import ./forces { Forces }
 import ./turn { Escape, Fall, Outcome, escape_points, support_points }
@@ -59,11 +59,11 @@ fn brace_line(forces: Forces, helper: Crab) -> Text? {
   }
 }
 
-fn climb_line(forces: Forces, crab: Crab, verdict: Verdict) -> Text {
+fn climb_line(forces: Forces, crab: Crab, climb: ClimbResult) -> Text {
   proved require forces.orders.suit(forces.bucket) and forces.bucket.holds(crab)
 
   strength = forces.strength(crab)
-  match verdict {
+  match climb {
     :mounts(pile) if pile == forces.bucket.space_of(crab).pile => "{crab} reaches over the rim."
     :mounts(pile) => "{crab} climbs onto pile {pile + 1}."
     :overtakes(rider) =>

@@ -12,7 +12,7 @@ import ./mail { ClientId, Letter, Mail }
 import ./plan { first_objection, orders_of }
 import ./refusal { Refusal }
 import ./screen { History, PastTurn }
-import ./speech { labeled }
+import ./talk { labeled }
 
 const warning_time = 20s
 const reconnect_time = 2m  // how long the others wait for a player who's cut off

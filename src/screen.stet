@@ -176,7 +176,7 @@ fn prompt(game: Game, seat: Seat, time_left: Duration) -> Text {
 
 fn game_over(game: Game, ending: Ending, is_in_room: Bool) -> Text {
   next = if is_in_room { "ready" } else { "join NAME [ROOM]" }
-  "GAME OVER: {reason(ending)}. {verdict(game)} To play again, type: {next}"
+  "GAME OVER: {reason(ending)}. {who_won(game)} To play again, type: {next}"
 }
 
 pub fn own_orders(game: Game, seat: Seat) -> Text {
@@ -191,7 +191,7 @@ table reason(ending: Ending) -> Str {
   :out_of_turns  => "the cook has come for the bucket"
 }
 
-fn verdict(game: Game) -> Text {
+fn who_won(game: Game) -> Text {
   match game.winners() {
     [] => "Nobody got out, so nobody wins."
     [winner] => "{winner} wins!"

@@ -128,8 +128,8 @@ fn after_climbs(forces: Forces) -> Bucket {
 
     proof each_moves_once(forces.bucket, at)
     proof one_climber_to_a_pile(forces)
-    verdict = judge(forces, crab) else continue
-    match verdict {
+    climb = judge(forces, crab) else continue
+    match climb {
       :mounts(pile) => {
         bucket.remove(crab)
         bucket.put_on(pile, crab)
