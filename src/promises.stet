@@ -102,7 +102,7 @@ pub fn answers_hide_others_deals(
 // lapses and verdicts.
 pub proof fn screens_hide_others_deals(one: Play, two: Play, seat: Seat, now: MonotonicTime) {
   require identical(one, Play { ..two, deals: one.deals, history: one.history })
-  require screen.have_same_verdicts(one.history, two.history, seat)
+  require have_same_verdicts(one.history, two.history, seat)
   require one.deals.involving(seat) == two.deals.involving(seat)
 
   claim if one.view(seat, now) returns first and two.view(seat, now) returns second {

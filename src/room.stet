@@ -8,10 +8,11 @@ import ./crab { Seat, max_players, min_players }
 import ./deal { Deal, Deals, no_such_offer }
 import ./deal_lines
 import ./game { Game, Player }
+import ./history { History, PastTurn, have_same_verdicts, own_verdicts, verdict }
 import ./mail { ClientId, Letter, Mail }
 import ./plan { first_objection, orders_of }
 import ./refusal { Refusal }
-import ./screen { History, PastTurn }
+import ./screen
 import ./talk { labeled }
 
 const warning_time = 20s
@@ -52,12 +53,11 @@ fn Play.resolve_turn(edit self) -> Text {
   claim @history.last() is some(past)
     and past.verdicts == (old @deals).all()
       .filter(deal => deal.standing is :agreed)
-      .map(deal => deal_lines.verdict(deal, (old @game).all_orders(), @game.players))
+      .map(deal => verdict(deal, (old @game).all_orders(), @game.players))
 
   outcome = @game.resolve_turn()
   report = screen.report(outcome)
-  verdicts =
-    @deals.close().map(deal => deal_lines.verdict(deal, outcome.forces.orders, @game.players))
+  verdicts = @deals.close().map(deal => verdict(deal, outcome.forces.orders, @game.players))
   @history.push(Frozen.of(PastTurn { report, verdicts }))
   report
 }
@@ -72,7 +72,7 @@ fn Play.deal_news(self, seat: Seat) -> Text {
     return deal_lines.lapsed(@deals.involving(seat), @game.players)
   }
 
-  if @history.last() is some(past) { deal_lines.own_verdicts(past.verdicts, seat) } else { "" }
+  if @history.last() is some(past) { own_verdicts(past.verdicts, seat) } else { "" }
 }
 
 // A game that's over, and the members who had its seats, wherever they are now.

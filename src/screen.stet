@@ -2,28 +2,13 @@
 import ./bucket { Bucket }
 import ./crab { Seat, seat_letter }
 import ./deal { Deal }
-import ./deal_lines { Verdict, own_verdicts }
+import ./deal_lines
 import ./explain { listed, story }
 import ./game { Ending, Game, Player, max_turns }
+import ./history { History, have_same_verdicts, own_verdicts, record_of }
 import ./orders { Orders }
 import ./picture { draw }
 import ./turn { Outcome, resolve }
-
-// What the room was told of a turn, and what the parties were told of its deals.
-pub data PastTurn { report: Text, verdicts: List<Verdict> }
-
-pub spec fn PastTurn.told_to(self, seat: Seat) -> [Verdict] {
-  @verdicts.filter(each => each.has_party(seat))
-}
-
-// Each turn that has been resolved, oldest first. They're frozen because a room is copied whenever
-// it changes.
-pub type History = List<Frozen<PastTurn>>
-
-// Whether one player was told the same verdicts in each turn of two histories.
-pub spec fn have_same_verdicts(one: History, two: History, seat: Seat) -> Bool {
-  one.size == two.size and every turn, past in one { past.told_to(seat) == two[turn].told_to(seat) }
-}
 
 pub fn start_notice(wait: Duration) -> Text {
   seconds = wait.ms().ceil_div(1000)
@@ -116,24 +101,6 @@ pub fn forecast(bucket: Bucket, orders: Orders) -> Text {
 
   outcome = resolve(bucket, orders)
   "\n== If every other crab grips ==\n{story(outcome).join("\n")}\n{draw(outcome.bucket)}"
-}
-
-data Record { kept: Int, deals: Int }
-
-// A player's record, in just the deals that the viewer was party to, since the rest are secret.
-fn record_of(history: History, seat: Seat, viewer: Seat) -> Record {
-  // Each deal that the two were party to counts once.
-  claim result.deals
-    == history.sum(past => past.told_to(viewer).count(each => each.has_party(seat)))
-
-  // A player is blamed just as often as the viewer was told that they broke a deal.
-  claim result.deals - result.kept
-    == history.sum(past => past.told_to(viewer).count(each => each.names(seat)))
-
-  Record {
-    kept: history.sum(past => past.verdicts.count(each => each.counts_as_kept(seat, viewer))),
-    deals: history.sum(past => past.verdicts.count(each => each.counts_for(seat, viewer))),
-  }
 }
 
 fn scoreboard(game: Game, history: History, viewer: Seat) -> Text {
