@@ -1,12 +1,13 @@
 // Limits how fast lines are run, so that players can't flood a rival's outbox and get them
-// disconnected.
+// disconnected. Each connection has a throttle, and each seat in a room has an allowance.
 import rate_limit
+import ./command { Action }
 import ./crab { max_players }
 import ./mail { ClientId, Letter }
 import ./room { Room }
 
 pub const max_line_size = 1000
-pub const line_rate: rate_limit.BucketLimit = rate_limit.BucketLimit { n: 10, per: 1s, burst: 30 }
+const line_rate: rate_limit.BucketLimit = rate_limit.BucketLimit { n: 10, per: 1s, burst: 30 }
 
 // A message counts as a line for each this many bytes that a reader gets, or part of them. A join
 // and a departure together announce about as much.
@@ -16,15 +17,30 @@ const talk_per_line = 200
 claim line_rate.per == 1s and max_players * line_rate.n * talk_per_line < 16_000
 
 // A client's own lines wait while it's further behind than a burst of talk from every seat.
-// Otherwise talk would pile up between their replies, until there was no room for it.
 pub const max_backlog: Int = max_players * line_rate.burst * talk_per_line
 
 // A client that falls further behind than this is disconnected. It's enough for that backlog and
 // the longest reply, or for the talk that comes while those are being read.
 pub const max_outbox_size = 280_000
 
-// How many of its seat's lines a message counts as, given the mail that it made.
-pub fn cost_of_talk(post: [Letter]) -> Int {
+// The lines that a connection may still send. It covers those that no seat's allowance does, such
+// as a stranger's and those that are refused.
+pub type Throttle { lines: rate_limit.Bucket }
+
+pub fn Throttle.new(now: MonotonicTime) -> Throttle {
+  Throttle { lines: rate_limit.Bucket.full(line_rate, now) }
+}
+
+pub fn Throttle.admit(edit self, now: MonotonicTime) -> rate_limit.Decision {
+  @lines.try_take(line_rate, now)
+}
+
+// How many of its seat's lines an action counts as, given the mail that it made.
+pub fn cost_of(action: Action, post: [Letter]) -> Int {
+  if action is :say(_) | :tell(_, _) { cost_of_talk(post) } else { 1 }
+}
+
+fn cost_of_talk(post: [Letter]) -> Int {
   claim every letter in post { bytes_to(letter.client, post) <= result * talk_per_line }
 
   most =

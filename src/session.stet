@@ -1,12 +1,11 @@
 // Handles one connection: it runs each line that arrives, and sends what's in the client's outbox.
 import net
-import rate_limit
 import shared_state
 import tasks
 import server/listener
 import ./command { Command }
 import ./mail { ClientId }
-import ./pacing { TooSoon, line_rate, max_line_size, max_outbox_size }
+import ./pacing { Throttle, TooSoon, max_line_size, max_outbox_size }
 import ./refusal { Refusal }
 import ./state { Shared, output_signal }
 
@@ -33,13 +32,17 @@ pub fn handle_connection(edit connection: listener.Connection) {
   converse(edit connection, session.client) catch Dismissed(_) {}
 }
 
+// A line waits for its connection's throttle, and then for its seat's allowance.
 fn converse(edit connection: listener.Connection, client: ClientId) {
-  var allowance = rate_limit.Bucket.full(line_rate, Clock.monotonic())
+  var throttle = Throttle(Clock.monotonic())
   loop {
-    send_outbox(edit connection, client)
-    if shared_state.read(Shared, state => state.is_behind(client)) { continue }
+    catch_up(edit connection, client)
+    input = read_input(edit connection, client) else continue
+    while throttle.admit(Clock.monotonic()) is :wait(delay) {
+      pause(edit connection, client, delay)
+    }
 
-    run_next_line(edit connection, client, edit allowance) catch Refusal { reason } {
+    run_input(edit connection, client, input) catch Refusal { reason } {
       shared_state.change(Shared, (state, tx) => state.send(edit tx, client, "! {reason}"))
     }
   }
@@ -54,21 +57,26 @@ fn send_outbox(edit connection: listener.Connection, client: ClientId) {
   if outbox.is_last { fail Dismissed {} }
 }
 
+// The outbox refills with talk while a slow reader takes it. If the client's next line ran on top
+// of that backlog, a long reply could overflow the outbox, and get the client disconnected.
+fn catch_up(edit connection: listener.Connection, client: ClientId) {
+  send_outbox(edit connection, client)
+  while shared_state.read(Shared, state => state.is_behind(client)) {
+    send_outbox(edit connection, client)
+  }
+}
+
 fn has_output(client: ClientId) -> Bool {
   shared_state.read(Shared, state => state.has_output(client))
 }
 
-// Returns without a line if there's something to send first.
-fn run_next_line(
-  edit connection: listener.Connection,
-  client: ClientId,
-  edit allowance: rate_limit.Bucket,
-) {
-  // A game and the wait for it have time limits of their own, and a player may sit them all out.
-  is_counted_on = shared_state.read(Shared, state => state.is_counted_on(client))
-  connection.idle_timeout = if is_counted_on { forever } else { options.idle_timeout }
+type Input = line(List<u8>) | too_long
+
+// Returns none if there's something to send first.
+fn read_input(edit connection: listener.Connection, client: ClientId) -> Input? {
+  connection.idle_timeout = idle_timeout(client)
   connection.mark_idle()
-  input = connection.read_line_or(
+  line = connection.read_line_or(
     max_line_size,
     output_signal(client),
     () => has_output(client),
@@ -79,16 +87,26 @@ fn run_next_line(
     }
 
     connection.skip_line()
-    wait_for_allowance(edit connection, client, edit allowance)
-    fail Refusal("That line is too long.")
+    return :too_long
   }
 
-  line = input else return
-  wait_for_allowance(edit connection, client, edit allowance)
-  parsed = command.parse(line) else return
+  :line(try line)
+}
 
-  // If there's still no turn after a wait, another connection has taken it. Waiting again would let
-  // a crowd of them keep the server busy.
+// A game and the wait for it have time limits of their own, and a player may sit them all out.
+fn idle_timeout(client: ClientId) -> Duration {
+  is_counted_on = shared_state.read(Shared, state => state.is_counted_on(client))
+  if is_counted_on { forever } else { options.idle_timeout }
+}
+
+fn run_input(edit connection: listener.Connection, client: ClientId, input: Input) {
+  :line(line) = input else fail Refusal("That line is too long.")
+  if command.parse(line) is some(parsed) { run_within_allowance(edit connection, client, parsed) }
+}
+
+// If the seat's allowance is still spent after a wait, another connection has taken its turn.
+// Waiting again would let a crowd of them keep the server busy.
+fn run_within_allowance(edit connection: listener.Connection, client: ClientId, parsed: Command) {
   run_command(client, parsed) catch TooSoon { delay } {
     pause(edit connection, client, delay)
     run_command(client, parsed) catch TooSoon(_) { fail Refusal("That room is busy. Try again.") }
@@ -97,17 +115,6 @@ fn run_next_line(
 
 fn run_command(client: ClientId, parsed: Command) {
   shared_state.change(Shared, (state, tx) => state.run(edit tx, client, parsed))
-}
-
-// A connection has an allowance as a seat does, which also covers strangers and refused lines.
-fn wait_for_allowance(
-  edit connection: listener.Connection,
-  client: ClientId,
-  edit allowance: rate_limit.Bucket,
-) {
-  while allowance.try_take(line_rate, Clock.monotonic()) is :wait(delay) {
-    pause(edit connection, client, delay)
-  }
 }
 
 // Only the client's own line waits. Whatever the others send it meanwhile goes at once.

@@ -3,9 +3,9 @@
 import codec
 import shared_state { SharedState, Table, Tx, Visitor }
 import tasks
-import ./command { Command }
+import ./command { Action, Command }
 import ./mail { ClientId, Mail }
-import ./pacing { Allowances, cost_of_talk, max_backlog, max_outbox_size }
+import ./pacing { Allowances, cost_of, max_backlog, max_outbox_size }
 import ./refusal { Refusal }
 import ./room { NoSuchSeat, Pace, Room }
 
@@ -68,11 +68,12 @@ pub fn State.disconnect(edit self, edit tx: Tx, client: ClientId) {
   @clients.remove(client)
 }
 
+// Fails with `TooSoon` if the client's seat has spent its allowance. That's found out last, so that
+// joining counts too, and then the whole change is dropped.
 pub fn State.run(edit self, edit tx: Tx, client: ClientId, command: Command) {
-  membership = copy @clients.at(client).membership
-  var cost = 1
   match command {
-    :join(_, _) | :rejoin(_, _, _) if membership is not none =>
+    :act(action) => return @act(edit tx, client, action)
+    :join(_, _) | :rejoin(_, _, _) if @is_in_room(client) =>
       fail Refusal("You're already in a room.")
     :join(name, room) => @join(edit tx, client, Membership { room, name })
     :rejoin(name, room, key) => {
@@ -83,20 +84,25 @@ pub fn State.run(edit self, edit tx: Tx, client: ClientId, command: Command) {
     :help => @send(edit tx, client, help_page.trim_end())
     :rules => @send(edit tx, client, rules_page.trim_end())
     :quit => @quit(edit tx, client)
-    :act(action) => {
-      member = membership else fail Refusal("First type: join NAME [ROOM]")
-      cost = @change_room(edit tx, member.room, (room, now, post) => {
-        room.act(member.name, action, now, edit post)
-        if action is :say(_) | :tell(_, _) { cost_of_talk(post) } else { 1 }
-      })
-    }
   }
 
-  // This comes last, so that joining counts too. If it's too soon, the whole change is dropped.
-  if @clients.at(client).membership is some(member) {
-    edit hosted = @rooms.at_to_edit(member.room)
-    hosted.allowances.spend(member.name, cost, hosted.room, Clock.monotonic())
-  }
+  @charge_seat(client, lines: 1)
+}
+
+fn State.act(edit self, edit tx: Tx, client: ClientId, action: Action) {
+  member = copy @clients.at(client).membership else fail Refusal("First type: join NAME [ROOM]")
+  lines = @change_room(edit tx, member.room, (room, now, post) => {
+    room.act(member.name, action, now, edit post)
+    cost_of(action, post)
+  })
+
+  @charge_seat(client, lines)
+}
+
+fn State.charge_seat(edit self, client: ClientId, lines: Int) {
+  member = @clients.at(client).membership else return
+  edit hosted = @rooms.at_to_edit(member.room)
+  hosted.allowances.spend(member.name, lines, hosted.room, Clock.monotonic())
 }
 
 fn State.join(edit self, edit tx: Tx, client: ClientId, member: Membership) {
