@@ -7,14 +7,6 @@ spec fn Room.history(self) -> [Frozen<PastTurn>] {
   if @last_game is some(past) { past.history } else { [] }
 }
 
-spec fn tells_everyone(post: [Letter], members: [Member], text: Str) -> Bool {
-  every member in members {
-    if member.presence is :connected(client) {
-      any letter in post { letter.client == client and letter.text == text }
-    }
-  }
-}
-
 // A game's history starts empty. Each turn that's resolved adds the report that everyone connected
 // is sent, and nothing else changes it until the next game starts.
 pub fn history_is_what_was_told(edit room: Room, event: Event, now: MonotonicTime, edit post: Mail)

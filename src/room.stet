@@ -2,115 +2,26 @@
 part holds, promises, recaps, secrecy, starts, proofs/secrecy
 
 import random
-import sha256
 import ./command { Action, Dealing }
+import ./countdown { Countdown }
 import ./crab { Seat, max_players, min_players }
 import ./deal { Deal, Deals, no_such_offer }
 import ./deal_lines
 import ./game { Game, Player }
-import ./history { History, PastTurn, have_same_verdicts, own_verdicts, verdict }
+import ./history { PastTurn, have_same_verdicts }
 import ./mail { ClientId, Letter, Mail }
+import ./member { Member, is_anyone_awaited, letters_to, seat_with_key, tells_everyone }
 import ./plan { first_objection, orders_of }
+import ./play { PastGame, Play }
 import ./refusal { Refusal }
 import ./screen
 import ./talk { labeled }
 
-const warning_time = 20s
 const reconnect_time = 2m  // how long the others wait for a player who's cut off
 const hold_time = 10m      // how long the room stays open for one
 
 // The longest that the ready wait for the rest of the room, and that each phase of a turn lasts.
 pub data Pace { ready_time: Duration, bargain_time: Duration, order_time: Duration }
-
-type Countdown { deadline: MonotonicTime, needs_warning: Bool }
-
-fn Countdown.new(now: MonotonicTime, length: Duration) -> Countdown {
-  Countdown { deadline: now + length, needs_warning: length > warning_time }
-}
-
-fn Countdown.is_due(self, now: MonotonicTime) -> Bool {
-  now >= if @needs_warning { @deadline - warning_time } else { @deadline }
-}
-
-fn Countdown.warn_if_due(edit self, members: [Member], now: MonotonicTime, edit post: Mail) {
-  if not @is_due(now) { return }
-  @needs_warning = false
-  post += letters_to(members, "{warning_time.seconds()} seconds left.")
-}
-
-// A game in progress, the time that's left in its phase, this turn's deals, and what's been told of
-// the turns before.
-type Play { game: Game, countdown: Countdown, deals: Deals = Deals(), history: History = [] }
-
-// Returns what the room is told of the turn.
-fn Play.resolve_turn(edit self) -> Text {
-  claim @game.phase is not :ordering and @deals.all().is_empty()
-  claim @history.last() is some(past)
-    and past.report == result
-    and @history == old @history + [past]
-
-  // Each agreed deal gets a verdict, on the orders that the turn is resolved from.
-  claim @history.last() is some(past)
-    and past.verdicts == (old @deals).all()
-      .filter(deal => deal.standing is :agreed)
-      .map(deal => verdict(deal, (old @game).all_orders(), @game.players))
-
-  outcome = @game.resolve_turn()
-  report = screen.report(outcome)
-  verdicts = @deals.close().map(deal => verdict(deal, outcome.forces.orders, @game.players))
-  @history.push(Frozen.of(PastTurn { report, verdicts }))
-  report
-}
-
-fn Play.view(self, seat: Seat, now: MonotonicTime) -> Text {
-  screen.overview(@game, @history, seat, @deals.involving(seat), @countdown.deadline - now)
-}
-
-// What became of a player's deals as this phase began.
-fn Play.deal_news(self, seat: Seat) -> Text {
-  if @game.phase is :ordering {
-    return deal_lines.lapsed(@deals.involving(seat), @game.players)
-  }
-
-  if @history.last() is some(past) { own_verdicts(past.verdicts, seat) } else { "" }
-}
-
-// A game that's over, and the members who had its seats, wherever they are now.
-type PastGame { game: Game, history: History, seated: List<Member> }
-
-// Returns none unless the name and key are those of one of its players.
-fn PastGame.recap(self, name: Str, key: Str, is_in_room: Bool) -> Text? {
-  seat = try seat_with_key(@seated, name, key)
-  screen.past_results(@history, seat) + screen.last_overview(@game, @history, seat, is_in_room)
-}
-
-// Someone who goes in the middle of a game keeps their seat. The others wait for one who was cut
-// off, for a while, but not for one who's away.
-type Presence = connected(ClientId) | cut_off(until: MonotonicTime) | away
-
-type Member {
-  name: Text,
-  key: Text,
-  presence: Presence,
-  wants_game: Bool = false,
-  holds_room_until: MonotonicTime? = none,  // Being cut off in a game sets it, until they're back.
-}
-
-fn Member.is_overdue(self, now: MonotonicTime) -> Bool {
-  @presence is :cut_off(until) and now >= until
-}
-
-fn Member.holds_room(self, now: MonotonicTime) -> Bool {
-  @holds_room_until is some(until) and now < until
-}
-
-fn is_anyone_awaited(members: [Member], now: MonotonicTime) -> Bool {
-  members.any(member => member.presence is not :away and not member.is_overdue(now))
-}
-
-fn seat_with_key(members: [Member], name: Str, key: Str) -> Int? {
-  members.find_where(member => member.name == name and sha256.constant_time_eq(member.key, key))
-}
 
 pub data NoSuchSeat {}
 
@@ -328,15 +239,15 @@ fn Room.check_deadline(edit self, now: MonotonicTime, edit post: Mail) {
   if now >= play.countdown.deadline {
     @announce("Time's up.", edit post)
     @end_phase(now, edit post)
-  } else {
-    play.countdown.warn_if_due(@members, now, edit post)
+  } else if play.countdown.take_warning(now) is some(warning) {
+    @announce(warning, edit post)
   }
 }
 
 fn Room.check_wait(edit self, now: MonotonicTime, edit post: Mail) -> List<ClientId> {
   edit wait = @wait else return []
   if now < wait.deadline {
-    wait.warn_if_due(@members, now, edit post)
+    if wait.take_warning(now) is some(warning) { @announce(warning, edit post) }
     return []
   }
 
@@ -567,16 +478,4 @@ fn Room.announce(self, text: Str, edit post: Mail) {
   claim post == old post + letters_to(@members, text)
 
   post += letters_to(@members, text)
-}
-
-fn letters_to(members: [Member], text: Str) -> Mail {
-  claim tells_everyone(result, members, text)
-
-  var post: Mail = []
-  for member in members { member.tell(text, edit post) }
-  post
-}
-
-fn Member.tell(self, text: Str, edit post: Mail) {
-  if @presence is :connected(client) { post.push(Letter { client, text }) }
 }
