@@ -12,7 +12,7 @@ spec fn Room.seated(self) -> [Member] {
 // player's own return to this one ends it.
 pub fn a_hold_lasts(edit room: Room, event: Event, now: MonotonicTime) fails nothing {
   claim if (old room).has_game() and event is :lose_connection(name) {
-    any member in room.seated() { member.name == name and member.holds_room_until == now + 10m }
+    any member in room.seated() { member.name == name and member.held_until() == now + 10m }
   }
 
   claim if (old room).has_game() {
@@ -20,8 +20,8 @@ pub fn a_hold_lasts(edit room: Room, event: Event, now: MonotonicTime) fails not
       was = (old room.members)[seat]
       member.name == was.name
         and member.key == was.key
-        and (member.holds_room_until == was.holds_room_until
-          or (event == :lose_connection(was.name) and member.holds_room_until == now + 10m)
+        and (member.held_until() == was.held_until()
+          or (event == :lose_connection(was.name) and member.held_until() == now + 10m)
           or (event is :rejoin(name, key, _) and name == was.name and key == was.key))
     }
   } else {
@@ -54,7 +54,7 @@ pub fn a_hold_lets_its_player_back(
   now: MonotonicTime,
 ) -> Answer fails nothing {
   proved require room.seated().has(player)
-  proved require player.holds_room_until is some(until) and now < until
+  proved require player.held_until() is some(until) and now < until
   claim result is :rejoined(_)
 
   proof unfold Room.rejoin

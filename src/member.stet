@@ -2,28 +2,42 @@
 import sha256
 import ./mail { ClientId, Letter, Mail }
 
-// Someone who goes in the middle of a game keeps their seat. The others wait for one who was cut
-// off, for a while, but not for one who's away.
-pub type Presence = connected(ClientId) | cut_off(until: MonotonicTime) | away
+const reconnect_time = 2m  // how long the others wait for a player who's cut off
+const hold_time = 10m      // how long the room stays open for one
 
-pub data Member {
-  name: Text,
-  key: Text,
-  presence: Presence,
-  wants_game: Bool = false,
-  holds_room_until: MonotonicTime? = none,  // Being cut off in a game sets it, until they're back.
+// Someone who goes in the middle of a game keeps their seat. One who's cut off is awaited until
+// the room is told that they've left, and it's held for them for longer than that.
+pub type Presence = connected(ClientId) | cut_off(since: MonotonicTime, is_awaited: Bool) | quit
+
+pub data Member { name: Text, key: Text, presence: Presence, wants_game: Bool = false }
+
+// A player who was cut off still holds the room.
+pub fn Member.leave(edit self) {
+  @presence = if @presence is :cut_off(since, _) {
+    :cut_off(since, is_awaited: false)
+  } else {
+    :quit
+  }
 }
 
+pub fn Member.has_left(self) -> Bool { @presence is :quit | :cut_off(_, false) }
+
+// Whether it's time that the others stopped waiting for this member.
 pub fn Member.is_overdue(self, now: MonotonicTime) -> Bool {
-  @presence is :cut_off(until) and now >= until
+  @presence is :cut_off(since, true) and now >= since + reconnect_time
 }
 
 pub fn Member.holds_room(self, now: MonotonicTime) -> Bool {
-  @holds_room_until is some(until) and now < until
+  @presence is :cut_off(since, _) and now < since + hold_time
+}
+
+// Until when the room has to stay open for this member.
+pub spec fn Member.held_until(self) -> MonotonicTime? {
+  if @presence is :cut_off(since, _) { since + 10m } else { none }
 }
 
 pub fn is_anyone_awaited(members: [Member], now: MonotonicTime) -> Bool {
-  members.any(member => member.presence is not :away and not member.is_overdue(now))
+  members.any(member => not member.has_left() and not member.is_overdue(now))
 }
 
 pub fn seat_with_key(members: [Member], name: Str, key: Str) -> Int? {

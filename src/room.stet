@@ -17,9 +17,6 @@ import ./refusal { Refusal }
 import ./screen
 import ./talk { labeled }
 
-const reconnect_time = 2m  // how long the others wait for a player who's cut off
-const hold_time = 10m      // how long the room stays open for one
-
 // The longest that the ready wait for the rest of the room, and that each phase of a turn lasts.
 pub data Pace { ready_time: Duration, bargain_time: Duration, order_time: Duration }
 
@@ -48,11 +45,11 @@ pub fn Room.new(pace: Pace) -> Room {
 // Whether the room should close, as nobody is in it and it's being held for nobody.
 pub fn Room.is_deserted(self, now: MonotonicTime) -> Bool {
   claim every player in @seated() {
-    if player.holds_room_until is some(until) and now < until { not result }
+    if player.held_until() is some(until) and now < until { not result }
   }
 
   if @last_game is some(past) and past.seated.any(member => member.holds_room(now)) { return false }
-  @members.all(member => member.presence is :away and not member.holds_room(now))
+  @members.all(member => member.has_left() and not member.holds_room(now))
 }
 
 fn Room.has_game(self) -> Bool { @play is not none }
@@ -120,7 +117,6 @@ pub fn Room.rejoin(
   }
 
   previous = replace(edit @members[seat].presence, :connected(client))
-  @members[seat].holds_room_until = none
   @announce("{name} is back.", edit post)
   if recap is some(text) { @members[seat].tell(text, edit post) }
   so_far = if @play is some(play) { screen.past_results(play.history, seat) } else { "" }
@@ -141,15 +137,13 @@ fn Room.tell_of_wait(self, seat: Seat, now: MonotonicTime, edit post: Mail) {
 
 pub fn Room.lose_connection(edit self, name: Str, now: MonotonicTime, edit post: Mail) {
   if @play is none { return @leave(name, now, edit post) }
-  edit member = @members[@seat_of(name)]
-  member.presence = :cut_off(now + reconnect_time)
-  member.holds_room_until = now + hold_time
+  @members[@seat_of(name)].presence = :cut_off(now, is_awaited: true)
   @announce("{name} was cut off.", edit post)
 }
 
 pub fn Room.leave(edit self, name: Str, now: MonotonicTime, edit post: Mail) {
   seat = @seat_of(name)
-  if @play is none { _ = @members.remove(seat) } else { @members[seat].presence = :away }
+  if @play is none { _ = @members.remove(seat) } else { @members[seat].leave() }
   @announce("{name} left.", edit post)
   @advance_if_all_finished(now, edit post)
 }
@@ -383,7 +377,7 @@ fn Room.start_or_wait(edit self, now: MonotonicTime, edit post: Mail) {
 
 fn have_all_finished(members: [Member], players: [Player], now: MonotonicTime) -> Bool {
   for seat, member in members {
-    if member.presence is not :away and not players[seat].has_finished { return false }
+    if not member.has_left() and not players[seat].has_finished { return false }
   }
 
   // With nobody connected or waited for, a phase runs its full time.
@@ -411,14 +405,15 @@ fn Room.end_phase(edit self, now: MonotonicTime, edit post: Mail) {
   // Orders are revealed only once time is up, or everyone who's waited for has sealed theirs.
   proved require @play is some(current)
     and (now >= current.countdown.deadline or every seat, member in @members {
-      member.presence is :away
+      member.presence is :quit | :cut_off(_, false)
         or (seat < current.game.players.size and current.game.players[seat].has_finished)
     })
 
   // With nobody connected or waited for, a phase runs its full time.
   proved require @play is some(current)
     and (now >= current.countdown.deadline or any member in @members {
-      member.presence is :connected(_) or (member.presence is :cut_off(until) and now < until)
+      member.presence is :connected(_)
+        or (member.presence is :cut_off(since, true) and now < since + 2m)
     })
 
   claim if (old self).is_taking_orders() { not @is_taking_orders() }
