@@ -12,6 +12,11 @@ import ./screen
 // the turns before.
 pub data Play { game: Game, countdown: Countdown, deals: Deals = Deals(), history: History = [] }
 
+pub fn Play.open_orders(edit self) {
+  @game.open_orders()
+  @deals.lapse()
+}
+
 // Returns what the room is told of the turn.
 pub fn Play.resolve_turn(edit self) -> Text {
   claim @game.phase is not :ordering and @deals.all().is_empty()

@@ -124,7 +124,7 @@ pub fn Room.rejoin(
   @tell_of_wait(seat, now, edit post)
 
   // A player who had finished this phase may come back to find nobody left to wait for.
-  @advance_if_all_finished(now, edit post)
+  @end_phase_if_all_finished(now, edit post)
   :in_room(if previous is :connected(replaced) { replaced } else { none })
 }
 
@@ -143,9 +143,15 @@ pub fn Room.lose_connection(edit self, name: Str, now: MonotonicTime, edit post:
 
 pub fn Room.leave(edit self, name: Str, now: MonotonicTime, edit post: Mail) {
   seat = @seat_of(name)
-  if @play is none { _ = @members.remove(seat) } else { @members[seat].leave() }
-  @announce("{name} left.", edit post)
-  @advance_if_all_finished(now, edit post)
+  if @has_game() {
+    @members[seat].leave()
+    @announce("{name} left.", edit post)
+    @end_phase_if_all_finished(now, edit post)
+  } else {
+    _ = @members.remove(seat)
+    @announce("{name} left.", edit post)
+    @start_or_wait(now, edit post)
+  }
 }
 
 pub fn Room.act(edit self, name: Str, action: Action, now: MonotonicTime, edit post: Mail) {
@@ -185,10 +191,8 @@ pub fn Room.act(edit self, name: Str, action: Action, now: MonotonicTime, edit p
       list = screen.deal_list(play.game.players, play.history, seat, play.deals.involving(seat))
       @members[seat].tell(list, edit post)
     }
-    :ready => {
-      @mark_ready(seat, edit post)
-      @advance_if_all_finished(now, edit post)
-    }
+    :ready if @has_game() => @finish_bargaining(seat, now, edit post)
+    :ready => @ask_for_game(seat, now, edit post)
     :say(message) => {
       @check_talk_is_open()
       @announce(labeled("[{name}] ", message), edit post)
@@ -202,7 +206,7 @@ pub fn Room.act(edit self, name: Str, action: Action, now: MonotonicTime, edit p
         :order(_, _) => @members[seat].tell(screen.own_orders(play.game, seat), edit post)
         :done => {
           @announce("{name} is done.", edit post)
-          @advance_if_all_finished(now, edit post)
+          @end_phase_if_all_finished(now, edit post)
         }
       }
     }
@@ -331,18 +335,23 @@ fn Room.check_talk_is_open(self) {
   }
 }
 
-fn Room.mark_ready(edit self, seat: Seat, edit post: Mail) {
-  if edit @play is some(play) {
-    play.game.finish_bargaining(seat)
-  } else {
-    if @members[seat].wants_game { fail Refusal("You're already ready.") }
-    @members[seat].wants_game = true
-  }
+fn Room.ask_for_game(edit self, seat: Seat, now: MonotonicTime, edit post: Mail) {
+  proved require @play is none
 
+  if @members[seat].wants_game { fail Refusal("You're already ready.") }
+  @members[seat].wants_game = true
   @announce("{@members[seat].name} is ready.", edit post)
+  @start_or_wait(now, edit post)
 }
 
-fn Room.advance_if_all_finished(edit self, now: MonotonicTime, edit post: Mail) {
+fn Room.finish_bargaining(edit self, seat: Seat, now: MonotonicTime, edit post: Mail) {
+  edit play = @play else panic("only a game has phases")
+  play.game.finish_bargaining(seat)
+  @announce("{@members[seat].name} is ready.", edit post)
+  @end_phase_if_all_finished(now, edit post)
+}
+
+fn Room.end_phase_if_all_finished(edit self, now: MonotonicTime, edit post: Mail) {
   claim if (old self).is_taking_orders() and old @play is some(play) {
     if have_all_finished(old @members, play.game.players, now) {
       not @is_taking_orders()
@@ -351,13 +360,11 @@ fn Room.advance_if_all_finished(edit self, now: MonotonicTime, edit post: Mail) 
     }
   }
 
-  if @play is some(play) {
-    if have_all_finished(@members, play.game.players, now) { @end_phase(now, edit post) }
-  } else {
-    @start_or_wait(now, edit post)
-  }
+  play = @play else return
+  if have_all_finished(@members, play.game.players, now) { @end_phase(now, edit post) }
 }
 
+// Starts the game, or begins or calls off the wait for it, after a change in who's ready.
 fn Room.start_or_wait(edit self, now: MonotonicTime, edit post: Mail) {
   proved require @play is none
 
@@ -422,23 +429,36 @@ fn Room.end_phase(edit self, now: MonotonicTime, edit post: Mail) {
     @history().last() is some(past) and tells_everyone(post, @members, screen.results(past.report))
   }
 
+  countdown = @next_countdown(now)
   edit play = @play else panic("only a game has phases")
-
-  // With nobody there, a game keeps to its schedule, though the timer is always a little late.
-  start = if is_anyone_awaited(@members, now) { now } else { play.countdown.deadline }
+  play.countdown = countdown
   if play.game.phase is :bargaining {
-    play.game.open_orders()
-    play.deals.lapse()
-    play.countdown = Countdown(start, @pace.order_time)
+    play.open_orders()
   } else {
     report = play.resolve_turn()
-    play.countdown = Countdown(start, @pace.bargain_time)
     @announce(screen.results(report), edit post)
   }
 
   @show_everyone(now, edit post)
-  if @play is some(ended) and ended.game.phase is :over(_) {
-    @last_game = Frozen.of(PastGame { game: ended.game, history: ended.history, seated: @members })
+  @put_away_finished_game()
+}
+
+// The countdown for the phase that follows this one.
+fn Room.next_countdown(self, now: MonotonicTime) -> Countdown {
+  play = @play else panic("only a game has phases")
+
+  // With nobody there, a game keeps to its schedule, though the timer is always a little late.
+  start = if is_anyone_awaited(@members, now) { now } else { play.countdown.deadline }
+  Countdown(
+    start,
+    if play.game.phase is :bargaining { @pace.order_time } else { @pace.bargain_time },
+  )
+}
+
+// Its players can still look back at it, but only those who are connected stay in the room.
+fn Room.put_away_finished_game(edit self) {
+  if @play is some(play) and play.game.phase is :over(_) {
+    @last_game = Frozen.of(PastGame { game: play.game, history: play.history, seated: @members })
     @play = none
     @members.retain(member => member.presence is :connected(_))
   }

@@ -137,14 +137,15 @@ pub fn only_its_key_takes_a_seat(edit room: Room, event: Event, now: MonotonicTi
 
   proof {
     unfold Room.act
-    unfold Room.advance_if_all_finished
+    unfold Room.end_phase_if_all_finished
     unfold Room.check_deadline
     unfold Room.check_wait
     unfold Room.end_phase
     unfold Room.join
     unfold Room.leave
     unfold Room.lose_connection
-    unfold Room.mark_ready
+    unfold Room.ask_for_game
+    unfold Room.finish_bargaining
     unfold Room.rejoin
   }
 

@@ -30,14 +30,15 @@ pub fn the_ready_get_their_game(edit room: Room, event: Event, now: MonotonicTim
 
   proof {
     unfold Room.act
-    unfold Room.advance_if_all_finished
+    unfold Room.end_phase_if_all_finished
     unfold Room.check_deadline
     unfold Room.check_wait
     unfold Room.end_phase
     unfold Room.join
     unfold Room.leave
     unfold Room.lose_connection
-    unfold Room.mark_ready
+    unfold Room.ask_for_game
+    unfold Room.finish_bargaining
     unfold Room.rejoin
     unfold Room.start_game
     unfold Room.start_or_wait
@@ -70,14 +71,15 @@ pub fn just_the_ready_are_seated(edit room: Room, name: Text, event: Event, now:
 
   proof {
     unfold Room.act
-    unfold Room.advance_if_all_finished
+    unfold Room.end_phase_if_all_finished
     unfold Room.check_deadline
     unfold Room.check_wait
     unfold Room.end_phase
     unfold Room.join
     unfold Room.leave
     unfold Room.lose_connection
-    unfold Room.mark_ready
+    unfold Room.ask_for_game
+    unfold Room.finish_bargaining
     unfold Room.rejoin
     unfold Room.start_game
     unfold Room.start_or_wait

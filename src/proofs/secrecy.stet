@@ -65,7 +65,8 @@ fn secret_in_bargaining(
 
   proof {
     unfold Room.act
-    unfold Room.mark_ready
+    unfold Room.ask_for_game
+    unfold Room.finish_bargaining
     unfold Room.negotiate
     unfold Room.whisper
     unfold apply_dealing
