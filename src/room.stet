@@ -1,4 +1,5 @@
 // A room, where a group gathers and plays one game after another.
+part room/attendance, room/waiting
 part holds, promises, recaps, secrecy, starts, proofs/secrecy
 
 import random
@@ -20,12 +21,7 @@ import ./talk { labeled }
 // The longest that the ready wait for the rest of the room, and that each phase of a turn lasts.
 pub data Pace { ready_time: Duration, bargain_time: Duration, order_time: Duration }
 
-pub data NoSuchSeat {}
-
 fn no_game() -> Refusal { Refusal("The game hasn't started.") }
-
-// Where a `rejoin` leaves its client. `replaced` had the seat until now, and is still connected.
-pub type Arrival = in_room(replaced: ClientId?) | outside
 
 pub type Room {
   pace: Pace,
@@ -42,16 +38,6 @@ pub fn Room.new(pace: Pace) -> Room {
   Room { pace }
 }
 
-// Whether the room should close, as nobody is in it and it's being held for nobody.
-pub fn Room.is_deserted(self, now: MonotonicTime) -> Bool {
-  claim every player in @seated() {
-    if player.held_until() is some(until) and now < until { not result }
-  }
-
-  if @last_game is some(past) and past.seated.any(member => member.holds_room(now)) { return false }
-  @members.all(member => member.has_left() and not member.holds_room(now))
-}
-
 fn Room.has_game(self) -> Bool { @play is not none }
 
 // Whether this member is in a game, or will be when the wait runs out.
@@ -60,99 +46,6 @@ pub fn Room.is_counting_on(self, name: Str) -> Bool {
 }
 
 pub fn Room.has_member(self, name: Str) -> Bool { @find(name) is not none }
-
-pub fn Room.join(
-  edit self,
-  name: Str,
-  key: Str,
-  client: ClientId,
-  now: MonotonicTime,
-  edit post: Mail,
-) {
-  if @play is not none {
-    fail Refusal("That room is in the middle of a game. Try another.")
-  }
-
-  if @find(name) is not none { fail Refusal("That name is taken.") }
-  if @members.size == max_players { fail Refusal("That room is full. Try another.") }
-
-  @members.push(Member { name, key, presence: :connected(client) })
-  @announce("{name} joined. {@roll_call()}", edit post)
-  @members[@seat_of(name)].tell(
-    "A game starts when {min_players} to {max_players} players have all typed: ready",
-    edit post,
-  )
-
-  @tell_of_wait(@seat_of(name), now, edit post)
-}
-
-// A player of the last game who has since lost their place is shown that game, and stays outside.
-pub fn Room.rejoin(
-  edit self,
-  name: Str,
-  key: Str,
-  client: ClientId,
-  now: MonotonicTime,
-  edit post: Mail,
-) -> Arrival {
-  // Only its key takes a seat, and so shows that seat's orders.
-  claim if succeeds and result is :in_room(_) {
-    any member in old @members { member.name == name and member.key == key }
-  }
-
-  // Any other key leaves the room undisturbed, and is shown nothing unless it's a past player's.
-  claim if fails { identical(self, old self) and post == old post }
-  claim if succeeds and result is :outside {
-    identical(self, old self)
-      and (every letter in post[(old post).size..] { letter.client == client })
-      and @last_game is some(past)
-      and any member in past.seated { member.name == name and member.key == key }
-  }
-
-  place = seat_with_key(@members, name, key)
-  recap = @last_game?.value.recap(name, key, is_in_room: place is not none)
-  seat = place else {
-    post.push(Letter { client, text: recap else fail NoSuchSeat {} })
-    return :outside
-  }
-
-  previous = replace(edit @members[seat].presence, :connected(client))
-  @announce("{name} is back.", edit post)
-  if recap is some(text) { @members[seat].tell(text, edit post) }
-  so_far = if @play is some(play) { screen.past_results(play.history, seat) } else { "" }
-  @members[seat].tell(so_far + @view(seat, now), edit post)
-  @tell_of_wait(seat, now, edit post)
-
-  // A player who had finished this phase may come back to find nobody left to wait for.
-  @end_phase_if_all_finished(now, edit post)
-  :in_room(if previous is :connected(replaced) { replaced } else { none })
-}
-
-fn Room.tell_of_wait(self, seat: Seat, now: MonotonicTime, edit post: Mail) {
-  wait = @wait else return
-
-  // A wait can outlast its deadline until the timer's next tick.
-  @members[seat].tell(screen.start_notice(max(wait.deadline - now, 1s)), edit post)
-}
-
-pub fn Room.lose_connection(edit self, name: Str, now: MonotonicTime, edit post: Mail) {
-  if @play is none { return @leave(name, now, edit post) }
-  @members[@seat_of(name)].presence = :cut_off(now, is_awaited: true)
-  @announce("{name} was cut off.", edit post)
-}
-
-pub fn Room.leave(edit self, name: Str, now: MonotonicTime, edit post: Mail) {
-  seat = @seat_of(name)
-  if @has_game() {
-    @members[seat].leave()
-    @announce("{name} left.", edit post)
-    @end_phase_if_all_finished(now, edit post)
-  } else {
-    _ = @members.remove(seat)
-    @announce("{name} left.", edit post)
-    @start_or_wait(now, edit post)
-  }
-}
 
 pub fn Room.act(edit self, name: Str, action: Action, now: MonotonicTime, edit post: Mail) {
   // A private message leaves no trace in the room, and only its sender and receiver hear of it.
@@ -242,22 +135,6 @@ fn Room.check_deadline(edit self, now: MonotonicTime, edit post: Mail) {
   }
 }
 
-fn Room.check_wait(edit self, now: MonotonicTime, edit post: Mail) -> List<ClientId> {
-  edit wait = @wait else return []
-  if now < wait.deadline {
-    if wait.take_warning(now) is some(warning) { @announce(warning, edit post) }
-    return []
-  }
-
-  left_out = @members.filter(member => not member.wants_game)
-  @members.retain(member => member.wants_game)
-  @start_game(now, edit post)
-
-  notices = letters_to(left_out, "The game started without you. Type: join NAME [ROOM]")
-  post += notices
-  notices.map(letter => letter.client)
-}
-
 fn Room.whisper(self, sender: Str, receiver: Str, message: Str, edit post: Mail) {
   // Nothing is posted to anyone but these two.
   claim every letter in post[(old post).size..] {
@@ -335,15 +212,6 @@ fn Room.check_talk_is_open(self) {
   }
 }
 
-fn Room.ask_for_game(edit self, seat: Seat, now: MonotonicTime, edit post: Mail) {
-  proved require @play is none
-
-  if @members[seat].wants_game { fail Refusal("You're already ready.") }
-  @members[seat].wants_game = true
-  @announce("{@members[seat].name} is ready.", edit post)
-  @start_or_wait(now, edit post)
-}
-
 fn Room.finish_bargaining(edit self, seat: Seat, now: MonotonicTime, edit post: Mail) {
   edit play = @play else panic("only a game has phases")
   play.game.finish_bargaining(seat)
@@ -364,24 +232,6 @@ fn Room.end_phase_if_all_finished(edit self, now: MonotonicTime, edit post: Mail
   if have_all_finished(@members, play.game.players, now) { @end_phase(now, edit post) }
 }
 
-// Starts the game, or begins or calls off the wait for it, after a change in who's ready.
-fn Room.start_or_wait(edit self, now: MonotonicTime, edit post: Mail) {
-  proved require @play is none
-
-  if @members.count(member => member.wants_game) < min_players {
-    if @wait is not none {
-      @announce("Too few are ready, so the start is off.", edit post)
-    }
-
-    @wait = none
-  } else if @members.all(member => member.wants_game) {
-    @start_game(now, edit post)
-  } else if @wait is none {
-    @wait = Countdown(now, @pace.ready_time)
-    @announce(screen.start_notice(@pace.ready_time), edit post)
-  }
-}
-
 fn have_all_finished(members: [Member], players: [Player], now: MonotonicTime) -> Bool {
   for seat, member in members {
     if not member.has_left() and not players[seat].has_finished { return false }
@@ -389,23 +239,6 @@ fn have_all_finished(members: [Member], players: [Player], now: MonotonicTime) -
 
   // With nobody connected or waited for, a phase runs its full time.
   is_anyone_awaited(members, now)
-}
-
-// The seats aren't quite alike, so they're drawn by lot.
-fn Room.start_game(edit self, now: MonotonicTime, edit post: Mail) {
-  claim @has_game()
-  claim every was in old @members {
-    any member in @members { member.name == was.name }
-  }
-
-  var rng = random.new(u64(Random.below(Int.max_value())))
-  rng.shuffle(edit @members)
-  for edit member in @members { member.wants_game = false }
-  game = Game(@members.map(member => member.name))
-  @wait = none
-  @last_game = none
-  @play = Play { game, countdown: Countdown(now, @pace.bargain_time) }
-  @show_everyone(now, edit post)
 }
 
 fn Room.end_phase(edit self, now: MonotonicTime, edit post: Mail) {
