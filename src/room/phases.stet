@@ -99,6 +99,8 @@ fn Room.show_everyone(self, now: MonotonicTime, edit post: Mail) {
 
 // Its players can still look back at it, but only those who are connected stay in the room.
 fn Room.put_away_finished_game(edit self) {
+  claim if (old self).waits_when_three_are_ready() { @waits_when_three_are_ready() }
+
   if @play is some(play) and play.game.phase is :over(_) {
     @last_game = Frozen.of(PastGame { game: play.game, history: play.history, seated: @members })
     @play = none
