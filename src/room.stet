@@ -1,6 +1,7 @@
 // A room, where a group gathers and plays one game after another.
 part room/attendance, room/bargaining, room/phases, room/waiting
-part holds, promises, recaps, secrecy, starts, proofs/secrecy
+part room/proofs/events, room/proofs/holds, room/proofs/keys, room/proofs/promises
+part room/proofs/recaps, room/proofs/secrecy, room/proofs/secrecy_cases, room/proofs/starts
 
 import random
 import ./command { Action, Dealing }

@@ -1,5 +1,5 @@
 // Proves that what a room keeps for returning players is just what it was told, with the verdicts
-// on its deals. Nothing calls this code.
+// on its deals.
 part of room
 
 spec fn Room.history(self) -> [Frozen<PastTurn>] {

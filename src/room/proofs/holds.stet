@@ -1,5 +1,4 @@
-// Proves that a player who's cut off in a game has ten minutes to come back. Nothing calls this
-// code.
+// Proves that a player who's cut off in a game has ten minutes to come back.
 part of room
 
 // The players of the room's latest game, whether or not it's over.

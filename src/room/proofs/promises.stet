@@ -1,5 +1,4 @@
 // Proves that nobody is held to a deal that they didn't accept, or hears of one that isn't theirs.
-// Nothing calls this code.
 part of room
 
 spec fn Room.deals(self) -> [Deal] {

@@ -1,5 +1,4 @@
-// Proves that those who are ready get their game on time, and that nobody else is seated. Nothing
-// calls this code.
+// Proves that those who are ready get their game on time, and that nobody else is seated.
 part of room
 
 spec fn Room.waits_when_three_are_ready(self) -> Bool {

@@ -1,4 +1,4 @@
-// The cases of `orders_stay_secret`.
+// The cases of `orders_stay_secret`, in all of which orders are open.
 part of room
 
 fn secret_in_planning(
@@ -52,7 +52,8 @@ fn secret_in_submissions(
   keeps_secret(edit one, edit two, seat, event, now)
 }
 
-fn secret_in_bargaining(
+// These commands belong to bargaining, so they're refused while orders are open.
+fn secret_in_refusals(
   edit one: Room,
   edit two: Room,
   seat: Seat,
