@@ -1,4 +1,8 @@
 // The events that this folder's proofs are about. The program calls none of the folder's code.
+//
+// A proof that follows an event has to `unfold` the functions that the event goes through. The
+// lists look alike, but they can't be shared: an `unfold` applies only to the function that it's
+// written in, and isn't passed on by a lemma or an inline helper.
 part of room
 
 // All that can happen to a room. Add a case for each new way to change one. `tick` is made of

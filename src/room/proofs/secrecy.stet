@@ -52,6 +52,7 @@ pub fn orders_stay_secret(
     :act(_, :try_out(_) | :deals) => secret_in_planning(edit one, edit two, seat, event, now)
     :act(_, :look | :preview) => secret_in_screens(edit one, edit two, seat, event, now)
     :act(_, :submit(_)) => secret_in_submissions(edit one, edit two, seat, event, now)
+    :act(_, :ready) => secret_in_late_ready(edit one, edit two, seat, event, now)
     :act(_, _) => secret_in_refusals(edit one, edit two, seat, event, now)
     :rejoin(_, _, _) => secret_in_rejoining(edit one, edit two, seat, event, now)
     else => secret_in_other_events(edit one, edit two, seat, event, now)

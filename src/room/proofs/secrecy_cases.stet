@@ -52,7 +52,7 @@ fn secret_in_submissions(
   keeps_secret(edit one, edit two, seat, event, now)
 }
 
-// These commands belong to bargaining, so they're refused while orders are open.
+// Talk and dealing are refused while orders are open.
 fn secret_in_refusals(
   edit one: Room,
   edit two: Room,
@@ -61,16 +61,34 @@ fn secret_in_refusals(
   now: MonotonicTime,
 ) -> ProofOnly<Bool> {
   proved require one.is_taking_orders() and one.is_same_but_for(two, seat)
-  proved require event is :act(_, :ready | :say(_) | :tell(_, _) | :negotiate(_))
+  proved require event is :act(_, :say(_) | :tell(_, _) | :negotiate(_))
+  claim result
+
+  proof {
+    unfold Room.act
+    unfold Room.negotiate
+    unfold Room.whisper
+    unfold apply_dealing
+  }
+
+  keeps_secret(edit one, edit two, seat, event, now)
+}
+
+fn secret_in_late_ready(
+  edit one: Room,
+  edit two: Room,
+  seat: Seat,
+  event: Event,
+  now: MonotonicTime,
+) -> ProofOnly<Bool> {
+  proved require one.is_taking_orders() and one.is_same_but_for(two, seat)
+  proved require event is :act(_, :ready)
   claim result
 
   proof {
     unfold Room.act
     unfold Room.ask_for_game
     unfold Room.finish_bargaining
-    unfold Room.negotiate
-    unfold Room.whisper
-    unfold apply_dealing
   }
 
   keeps_secret(edit one, edit two, seat, event, now)
