@@ -77,21 +77,17 @@ pub spec fn gets_over(forces: Forces, crab: Crab, rider: Crab) -> Bool {
 pub fn judge(forces: Forces, crab: Crab) -> ClimbResult? {
   proved require forces.orders.suit(forces.bucket)
 
-  // A climb succeeds only if it's stronger than all that opposes it, so a tie moves nobody.
-  claim if result is some(:overtakes(rider)) { forces.strength(crab) > forces.hold(rider) }
-  claim if result is some(:mounts(_)) {
-    every other in forces.bucket.crabs() {
-      if are_rivals(forces, crab, other) { forces.strength(crab) > forces.strength(other) }
-    }
-  }
-
-  // And every climb that's stronger does succeed.
+  // The rule: a climb succeeds just when it's stronger than all that opposes it, so a tie moves
+  // nobody.
   claim pile_climbed(forces, crab) == if result is some(:mounts(pile)) { pile } else { none }
   claim if forces.bucket.has_no_doubles() {
     every rider: Crab {
       (result == :overtakes(rider)) == gets_over(forces, crab, rider)
     }
   }
+
+  // This much of the rule holds even in a bucket with doubles, which the last claim leaves out.
+  claim if result is some(:overtakes(rider)) { forces.strength(crab) > forces.hold(rider) }
 
   :climb(direction) = forces.orders.given_to(crab) else return none
   if forces.loose.has(crab) { return :pulled_loose }

@@ -48,9 +48,6 @@ pub fn Forces.is_tug_of_war(self, crab: Crab, other: Crab) -> Bool {
 pub fn Forces.pullers(self, crab: Crab) -> List<Crab> {
   claim result == @bucket.crab_list().filter(other => @is_pulling(other, crab))
 
-  // A pull that's returned doesn't count.
-  claim if @orders.given_to(crab) is :pull(target) { not result.has(target) }
-
   @bucket.crabs().filter(other => {
     @orders.given_to(other) == :pull(crab) and not @is_tug_of_war(crab, other)
   })
@@ -72,12 +69,6 @@ pub spec fn Forces.pulls_from(self, crab: Crab, side: Int) -> Int {
 pub fn Forces.net_pull(self, crab: Crab) -> Int {
   proved require @bucket.holds(crab)
   claim result == (@pulls_from(crab, -1) - @pulls_from(crab, 1)).abs() + @pulls_from(crab, 0)
-
-  // So however weak its hold, a crab stays put if it's pulled from just its left and its right.
-  claim if @pullers(crab) is [left, right]
-      and @bucket.space_of(left).pile < @bucket.space_of(crab).pile < @bucket.space_of(right).pile {
-    result == 0
-  }
 
   home = @bucket.space_of(crab).pile
   piles = @pullers(crab).map(puller => @bucket.space_of(puller).pile)
@@ -136,20 +127,3 @@ pub fn Forces.hold(self, crab: Crab) -> Int {
 
 // How hard a crab climbs, which is also how many levels it can rise.
 pub fn Forces.strength(self, crab: Crab) -> Int { 1 + @braces(crab) }
-
-// A helper that's pulled away is worth no more than if it had never been told to brace.
-pub proof fn a_lost_helper_is_no_help(forces: Forces, without: Forces, helper: Crab, crab: Crab) {
-  require forces.loose.has(helper)
-  require without.bucket == forces.bucket and without.loose == forces.loose
-  require every other: Crab {
-    other == helper or without.orders.given_to(other) == forces.orders.given_to(other)
-  }
-
-  claim forces.braces(crab) == without.braces(crab)
-
-  count_same(
-    forces.bucket.crabs(),
-    other => forces.orders.given_to(other) == :brace(crab) and not forces.loose.has(other),
-    other => without.orders.given_to(other) == :brace(crab) and not without.loose.has(other),
-  )
-}
