@@ -66,6 +66,12 @@ pub fn record_of(history: History, seat: Seat, viewer: Seat) -> Record {
   claim result.deals - result.kept
     == history.sum(past => past.told_to(viewer).count(each => each.names(seat)))
 
+  prove every past in history {
+    past.verdicts.count(each => each.counts_for(seat, viewer))
+      == past.verdicts.count(each => each.counts_as_kept(seat, viewer))
+        + past.told_to(viewer).count(each => each.names(seat))
+  }
+
   Record {
     kept: history.sum(past => past.verdicts.count(each => each.counts_as_kept(seat, viewer))),
     deals: history.sum(past => past.verdicts.count(each => each.counts_for(seat, viewer))),

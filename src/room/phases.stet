@@ -99,6 +99,7 @@ fn Room.show_everyone(self, now: MonotonicTime, edit post: Mail) {
 
 // Its players can still look back at it, but only those who are connected stay in the room.
 fn Room.put_away_finished_game(edit self) {
+  claim @seated() == (old self).seated() and @history() == (old self).history()
   claim if (old self).waits_when_three_are_ready() { @waits_when_three_are_ready() }
 
   if @play is some(play) and play.game.phase is :over(_) {
